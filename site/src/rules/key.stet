@@ -1,0 +1,110 @@
+// The key: which styles are left after some answers, and what to ask next.
+import ./questions { Question, Sign }
+import ./styles { Style }
+import ./traits { sign_of }
+
+pub type Answer = saw(Sign) | cant_tell(Question)
+
+pub fn Answer.question(self) -> Question {
+  match self {
+    :saw(sign) => sign.question
+    :cant_tell(question) => question
+  }
+}
+
+pub fn Answer.allows(self, style: Style) -> Bool {
+  match self {
+    :saw(sign) => sign_of(sign.question, style) == sign
+    :cant_tell(_) => true
+  }
+}
+
+pub fn is_candidate(answers: [Answer], style: Style) -> Bool {
+  answers.all(answer => answer.allows(style))
+}
+
+pub fn candidates(answers: [Answer]) -> List<Style> {
+  claim every style: Style { result.has(style) == is_candidate(answers, style) }
+
+  Style.all.filter(style => is_candidate(answers, style))
+}
+
+// Wherever it comes among the answers, "can't tell" leaves the same candidates.
+pub proof fn cant_tell_eliminates_nothing(
+  earlier: [Answer],
+  question: Question,
+  later: [Answer],
+  style: Style,
+) {
+  claim (every answer in earlier + [Answer.cant_tell(question)] + later { answer.allows(style) })
+    == (is_candidate(earlier, style) and is_candidate(later, style))
+}
+
+pub fn was_asked(answers: [Answer], question: Question) -> Bool {
+  claim result == any answer in answers { answer.question() == question }
+
+  answers.any(answer => answer.question() == question)
+}
+
+// Whether the reply that one candidate would give to the question eliminates another.
+spec fn separates(answers: [Answer], question: Question, kept: Style, dropped: Style) -> Bool {
+  opaque
+  is_candidate(answers, kept)
+    and is_candidate(answers, dropped)
+    and not Answer.saw(sign_of(question, kept)).allows(dropped)
+}
+
+spec fn could_narrow(answers: [Answer], question: Question) -> Bool {
+  not was_asked(answers, question) and any kept: Style {
+    any dropped: Style { separates(answers, question, kept, dropped) }
+  }
+}
+
+fn are_rivals(answers: [Answer], question: Question, one: Style, other: Style) -> Bool {
+  claim result == separates(answers, question, one, other)
+
+  sign_of(question, one) != sign_of(question, other)
+    and is_candidate(answers, one)
+    and is_candidate(answers, other)
+}
+
+pub fn is_worth_asking(answers: [Answer], question: Question) -> Bool {
+  claim result == could_narrow(answers, question)
+
+  not was_asked(answers, question)
+    and Style.all.any(one => Style.all.any(other => are_rivals(answers, question, one, other)))
+}
+
+pub fn next_question(answers: [Answer]) -> Question? {
+  // Nothing pointless is asked, and the key only ends when nothing could narrow the field.
+  claim if result is some(asked) { could_narrow(answers, asked) }
+  claim if result is none {
+    every other: Question { not could_narrow(answers, other) }
+  }
+
+  // The closed box comes first, then the open flaps, and then the seams.
+  claim if result is some(asked) {
+    every other: Question {
+      if could_narrow(answers, other) { asked.stage.rank <= other.stage.rank }
+    }
+  }
+
+  // Nobody is asked to damage the sample while a harmless question could narrow the field.
+  claim if result is some(asked) and asked.stage == :torn {
+    every other: Question { other.stage == :torn or not could_narrow(answers, other) }
+  }
+
+  Question.all.first_where(question => is_worth_asking(answers, question))
+}
+
+// The replies to offer, which are those that some candidate would give.
+pub fn choices(answers: [Answer], question: Question) -> List<Sign> {
+  claim every sign: Sign {
+    result.has(sign) == any style: Style {
+      is_candidate(answers, style) and sign_of(question, style) == sign
+    }
+  }
+
+  field = candidates(answers)
+  Sign.all.filter(sign => field.any(style => sign_of(question, style) == sign))
+}
