@@ -1,0 +1,104 @@
+// The answers that have been given, and what happens to later ones when an earlier one changes.
+import ./key { Answer, is_candidate, was_asked }
+import ./questions { Question }
+import ./styles { Style }
+import ./traits { sign_of }
+
+pub type Notebook { pub readonly answers: List<Answer> }
+  // The answers never contradict each other so that no style is left.
+  claim any style: Style { is_candidate(@answers, style) }
+  // No question has two answers.
+  claim every later in 0..@answers.size {
+    every earlier in 0..later { @answers[earlier].question() != @answers[later].question() }
+  }
+
+pub fn Notebook.new() -> Notebook {
+  claim result.answers.is_empty()
+
+  prove is_candidate([], :sleeve)
+  Notebook { answers: [] }
+}
+
+fn leaves_a_candidate(answers: [Answer], answer: Answer) -> Bool {
+  claim result == any style: Style { is_candidate(answers, style) and answer.allows(style) }
+
+  Style.all.any(style => is_candidate(answers, style) and answer.allows(style))
+}
+
+// Something that was seen still applies if some candidate has it. "Can't tell" still applies if
+// some candidate has the part that the question was about.
+pub fn still_applies(answers: [Answer], answer: Answer) -> Bool {
+  match answer {
+    :saw(_) => leaves_a_candidate(answers, answer)
+    :cant_tell(question) =>
+      Style.all.any(style => is_candidate(answers, style) and not sign_of(question, style).is_moot)
+  }
+}
+
+// Does nothing if the question already has an answer, or if this one would leave no candidate.
+pub fn Notebook.add(edit self, answer: Answer) {
+  spec is_accepted =
+    not was_asked(old @answers, answer.question()) and leaves_a_candidate(old @answers, answer)
+  claim @answers == if is_accepted { old @answers + [answer] } else { old @answers }
+
+  if not was_asked(@answers, answer.question()) and leaves_a_candidate(@answers, answer) {
+    @answers.push(answer)
+  }
+}
+
+pub fn Notebook.position_of(self, question: Question) -> Size? {
+  @answers.find_where(answer => answer.question() == question)
+}
+
+// The notebook with another answer in place of the one at `position`. If two later answers can't
+// both stand, the earlier of them does. It's none if the answer is to another question, or
+// contradicts those before it.
+pub fn Notebook.changed(self, position: Size, answer: Answer) -> Notebook? {
+  require position < @answers.size
+  claim (result is not none)
+    == (answer.question() == @answers[position].question()
+      and leaves_a_candidate(@answers[..position], answer))
+
+  // The earlier answers are untouched, and the new one follows them.
+  claim if result is some(after) {
+    after.answers.size > position
+      and after.answers[..position] == @answers[..position]
+      and after.answers[position] == answer
+  }
+
+  // No later answer that still applies is lost.
+  claim if result is some(after) {
+    every later in @answers[position + 1..] {
+      after.answers.has(later) or not still_applies(after.answers, later)
+    }
+  }
+
+  // Nothing is written down that she didn't say.
+  claim if result is some(after) {
+    every kept in after.answers { kept == answer or @answers.has(kept) }
+  }
+
+  earlier = @answers[..position]
+  if answer.question() != @answers[position].question() { return none }
+  if not leaves_a_candidate(earlier, answer) { return none }
+
+  var notebook = Notebook { answers: earlier }
+  notebook.add(answer)
+  rest = @answers[position + 1..]
+  for index, later in rest {
+    invariant notebook.answers.size > position
+      and notebook.answers[..position] == earlier
+      and notebook.answers[position] == answer
+    invariant every done in rest[..index] {
+      notebook.answers.has(done) or not still_applies(notebook.answers, done)
+    }
+
+    invariant every kept in notebook.answers {
+      kept == answer or @answers[..position + 1 + index].has(kept)
+    }
+
+    if still_applies(notebook.answers, later) { notebook.add(later) }
+  }
+
+  notebook
+}
