@@ -1,0 +1,155 @@
+// The shape of each flap, in millimeters. Here x runs along the hinge, and y goes out from it.
+import ./outlines { Corner, Outline, at, point, rectangle, symmetric, through }
+import ./panels { Flap }
+
+// Every style is drawn at this one size.
+pub const face_width = 140
+pub const side_width = 60
+pub const height = 150
+pub const hood_depth = 34
+
+const header_depth = 44
+const roof_depth = 50
+const rim_depth = 5
+
+pub data Shape {
+  // The cut edge, from one end of the hinge round to the other.
+  outline: Outline,
+  holes: List<Outline> = [],
+  // Holes that this flap needs in the panel that it's hinged to.
+  slots: List<Outline> = [],
+  // Creases other than the hinge.
+  creases: List<Outline> = [],
+  glue: List<Outline> = [],
+}
+
+// For a flap that's hinged to another, that one and how far out from the wall the hinge is.
+pub table inner_neighbor(flap: Flap) -> (Flap, Int)? {
+  :tuck          => (:lid, side_width)
+  :header_lining => (:header, header_depth)
+  :snap_tongue   => (:snap_cover, side_width / 2)
+  :handle        => (:roof, roof_depth)
+  :rim           => (:outer_wall, side_width)
+  :inner_wall    => (:rim, side_width + rim_depth)
+  else           => none
+}
+
+pub fn shape_of(flap: Flap) -> Shape {
+  match flap {
+    :seam_flap => glued(tapered(height, 20, 6), rectangle(10, 4, height - 10, 16))
+    :lid => plain(face_width, side_width)
+    :tuck => face_flap([at(10, 0), at(2, 0), at(2, 21, radius: 15)])
+    :dust_flap => side_flap([at(0, 0), at(1, 7), at(5, 11), at(9, 36, radius: 4)])
+    :header => Shape { ..plain(face_width, header_depth), holes: [peg_hole(14, 24, 32)] }
+    :header_lining => header_lining()
+    :snap_socket => face_flap([at(0, 0), at(1, 46), at(36, 46, radius: 5), at(36, 30)])
+    :snap_side => cut([at(0, 0), at(30, 36), at(30, 50, radius: 7), at(58, 50), at(60, 0)])
+    :snap_cover => tapered(face_width, side_width / 2, 37)
+    :snap_tongue => face_flap([at(37, 0), at(38, 16, radius: 8)])
+    :crash_major => crash_major()
+    :crash_minor => cut([at(0, 0), at(30, 30), at(50, 30), at(60, 0)])
+    :seal_ear => tapered(side_width, 28, 4)
+    :full_inner => glued(tapered(face_width, 57, 2), rectangle(10, 8, face_width - 10, 49))
+    :short_inner => glued(tapered(face_width, 24, 2), rectangle(10, 6, face_width - 10, 19))
+    :roof => tapered(face_width, roof_depth, 13)
+    :handle => handle()
+    :gable_end => gable_end()
+    :creased_wall => creased_wall()
+    :glued_tab => corner_tab(side_width, 34)
+    :hood_wall => hood_wall()
+    :hood_tab => corner_tab(hood_depth, 20)
+    :outer_wall => outer_wall()
+    :rim => tapered(face_width, rim_depth, 2)
+    :inner_wall => inner_wall()
+    :loose_tab => side_flap([at(2, 0), at(4, 52, radius: 4)])
+    :lid_wing => face_flap([at(4, 0), at(22, 42, radius: 14)])
+    :front_tuck => Shape { outline: symmetric(height, [at(7, 0), at(8, 42, radius: 20)]) }
+  }
+}
+
+pub fn plain(width: Int, depth: Int) -> Shape { tapered(width, depth, 0) }
+
+fn tapered(width: Int, depth: Int, taper: Int) -> Shape {
+  Shape { outline: symmetric(width, [at(0, 0), at(taper, depth)]) }
+}
+
+fn cut(corners: [Corner]) -> Shape { Shape { outline: through(corners) } }
+
+fn face_flap(half: [Corner]) -> Shape { Shape { outline: symmetric(face_width, half) } }
+
+fn side_flap(half: [Corner]) -> Shape { Shape { outline: symmetric(side_width, half) } }
+
+fn glued(shape: Shape, patch: Outline) -> Shape { Shape { ..shape, glue: [patch] } }
+
+// A long slot from `base` to `shoulder`, with a notch that goes on to `peak`.
+fn peg_hole(base: Int, shoulder: Int, peak: Int) -> Outline {
+  symmetric(face_width, [
+    at(46, base, radius: 5),
+    at(46, shoulder, radius: 5),
+    at(63, shoulder),
+    at(64, peak, radius: 6),
+  ])
+}
+
+fn header_lining() -> Shape {
+  lining = glued(plain(face_width, 58), rectangle(10, 46, face_width - 10, 54))
+  Shape { ..lining, holes: [peg_hole(30, 20, 12)] }
+}
+
+fn crash_major() -> Shape {
+  hook = [at(0, 0), at(3, 42), at(58, 42, radius: 4), at(70, 30)]
+  glue_tab = [at(110, 30), at(116, 44, radius: 4), at(136, 44, radius: 4), at(136, 10), at(140, 0)]
+  Shape {
+    outline: through(hook[..] + glue_tab),
+    creases: [[point(140, 0), point(110, 30)]],
+    glue: [through([at(116, 30), at(120, 40), at(132, 40), at(132, 14)])],
+  }
+}
+
+fn handle() -> Shape {
+  hook = [at(13, 0), at(5, 15, radius: 6), at(22, 15), at(26, 9)]
+  Shape {
+    ..face_flap(hook[..] + [at(34, 42, radius: 12)]),
+    holes: [rectangle(46, 12, 94, 28, radius: 8)],
+  }
+}
+
+fn gable_end() -> Shape {
+  Shape { ..side_flap([at(0, 0), at(22, 72, radius: 8)]), holes: [rectangle(28, 40, 32, 60)] }
+}
+
+fn creased_wall() -> Shape {
+  Shape {
+    ..plain(face_width, side_width),
+    creases: [[point(0, 0), point(60, 60)], [point(140, 0), point(80, 60)]],
+  }
+}
+
+// It's cut back at 45°, so that it's only glued to the part of the next wall above the crease.
+fn corner_tab(width: Int, depth: Int) -> Shape {
+  tab = cut([at(0, 0), at(2, depth), at(width - depth - 2, depth), at(width, 0)])
+  glued(tab, through([
+    at(4, 4),
+    at(5, depth - 4),
+    at(width - depth - 3, depth - 4),
+    at(width - 10, 4),
+  ]))
+}
+
+fn hood_wall() -> Shape {
+  Shape {
+    ..cut([at(0, 0), at(0, hood_depth), at(126, hood_depth, radius: 6), at(140, 0)]),
+    creases: [[point(0, 0), point(hood_depth, hood_depth)]],
+  }
+}
+
+fn outer_wall() -> Shape {
+  Shape {
+    ..plain(face_width, side_width),
+    slots: [rectangle(27, -7, 53, -3), rectangle(87, -7, 113, -3)],
+  }
+}
+
+fn inner_wall() -> Shape {
+  face_flap([at(2, 0), at(2, 54), at(28, 54), at(30, 59), at(50, 59), at(52, 54)])
+}
