@@ -1,0 +1,48 @@
+// One question, with its replies.
+import ../rules/key { Answer }
+import ../rules/questions { Question, Stage, instruction }
+
+// `earlier` has the answers that come before this question.
+pub view QuestionCard(question: Question, earlier: [Answer], on.answer: Answer) {
+  // The second half of a double click would otherwise answer the next question unread.
+  fn reply(answer: Answer, click: PointerEvent) {
+    if click.click_count != 2 { on.answer(answer) }
+  }
+
+  <section class="question">
+    <Stages current={question.stage}/>
+    <h2 tabindex="-1" autofocus>
+      <span class="numeral">"{earlier.size + 1}. "</span>{question.text}
+    </h2>
+    if question.stage == :torn { <DamageWarning/> }
+    <p>{instruction(question)}</p>
+    <div class="choices">
+      for sign in key.choices(earlier, question) {
+        <button class="plain choice" on.click={reply(:saw(sign), event)}>
+          <span>{sign.label}</span>
+        </button>
+      }
+    </div>
+    <div class="row">
+      <button on.click={reply(:cant_tell(question), event)}>"Can't tell"</button>
+      <span class="aside">"Better than a guess: it rules nothing out."</span>
+    </div>
+  </section>
+}
+
+view Stages(current: Stage) {
+  <ol class="stages" aria-label="Stages">
+    for stage in Stage.all {
+      <li class="rubric {stage.name}" aria-current={if stage == current { "step" }}>
+        {stage.title}
+      </li>
+    }
+  </ol>
+}
+
+view DamageWarning() {
+  <p class="damage" role="alert">
+    <strong>"This will damage the sample. "</strong>
+    "No harmless question is left that could narrow the field. Photograph and measure the carton first, or answer “Can't tell” to leave it whole."
+  </p>
+}
