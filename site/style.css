@@ -29,11 +29,15 @@
 body {
   min-height: 100dvh;
   background: var(--paper);
-  box-shadow: inset 0 0 9rem #b8975033;
+  box-shadow: inset 0 0 5rem #b897502b;
   line-height: 1.4;
 }
 
+h1, h2, h3, p, figure { margin: 0 }
 h1, h2, h3 { font-weight: 400; letter-spacing: 0 }
+
+button:not(.plain), .button { padding-inline: 1.1rem; border: 1px solid var(--ink); background: none; color: var(--ink) }
+button:not(.plain):hover, .button:hover { background: var(--leaf) }
 
 .book { max-width: 82rem; margin: 0 auto; padding: 1rem clamp(1rem, 3.5vw, 3rem) 3rem }
 

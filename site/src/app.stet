@@ -1,6 +1,8 @@
 import site
 import ./session
+import ./views/flat { Textures }
 import ./views/question { QuestionCard }
+import ./views/sheet { Sheet }
 
 const config = site.Config { base: "./" }
 
@@ -23,6 +25,8 @@ view Page() {
           <h2>{session.candidates.map(style => style.title).join(" or ")}</h2>
         }
       </div>
+      <div><Sheet candidates={session.candidates}/></div>
     </main>
+    <Textures/>
   </div>
 }

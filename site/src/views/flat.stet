@@ -1,0 +1,85 @@
+// Draws flat patterns, in ink and pencil.
+import ../pattern/layout { hinge_line, laid_out, parent_of }
+import ../pattern/outlines { closed_paths, open_path, open_paths, view_box }
+import ../pattern/panels { Panel }
+import ../pattern/sketch { Sketch }
+
+// The textures that every flat pattern refers to. Draw this once.
+pub view Textures() {
+  <svg class="textures" aria-hidden="true">
+    <pattern
+      id="glue"
+      width="4"
+      height="4"
+      patternUnits="userSpaceOnUse"
+      patternTransform="rotate(45)"
+    >
+      <path d="M2 0V4" stroke="#29221a" stroke-width="0.8"/>
+    </pattern>
+    <filter id="graphite">
+      <feTurbulence type="fractalNoise" baseFrequency="0.9"/>
+      <feComponentTransfer><feFuncA type="linear" slope="1.8"/></feComponentTransfer>
+      <feComposite in="SourceGraphic" operator="in"/>
+    </filter>
+  </svg>
+}
+
+pub view FlatPattern(sketch: Sketch, label: Str) {
+  live extent = (sketch.inked + sketch.penciled).flat_map(panel => laid_out(panel).outline)
+
+  <svg class="flat" viewBox={view_box(@extent, 6.0)} role="img" aria-label={label}>
+    <g class="pencil" filter="url(#graphite)">
+      for panel in sketch.penciled key panel { <Piece panel={panel}/> }
+    </g>
+    <g class="ink">
+      for panel in sketch.inked key panel { <Piece panel={panel}/> }
+      for panel in sketch.inked if parent_of(panel) is not none key panel { <Fold panel={panel}/> }
+    </g>
+  </svg>
+}
+
+view Piece(panel: Panel) {
+  live shape = laid_out(panel)
+
+  <path
+    class="cut"
+    pathLength="1"
+    d={closed_paths([@shape.outline] + @shape.holes + @shape.slots)}
+  />
+  if not @shape.creases.is_empty() { <path class="crease" d={open_paths(@shape.creases)}/> }
+  if not @shape.glue.is_empty() {
+    <path class="glue" fill="url(#glue)" d={closed_paths(@shape.glue)}/>
+  }
+}
+
+// Two panels each have a solid edge where they meet, so that's painted out under the crease.
+view Fold(panel: Panel) {
+  live line = open_path(hinge_line(laid_out(panel)))
+
+  <path class="painted-out" d={@line}/>
+  <path class="crease" d={@line}/>
+}
+
+pub view Legend(has_pencil: Bool = false) {
+  <ul class="legend">
+    <li><svg class="ink" viewBox="0 0 26 10" aria-hidden="true"><path d="M0 5H26"/></svg>"cut"</li>
+    <li>
+      <svg class="ink" viewBox="0 0 26 10" aria-hidden="true">
+        <path class="crease" d="M0 5H26"/>
+      </svg>
+      "crease"
+    </li>
+    <li>
+      <svg viewBox="0 0 26 10" aria-hidden="true">
+        <path class="glue" fill="url(#glue)" d="M0 0H26V10H0Z"/>
+      </svg>
+      "glue"
+    </li>
+    if has_pencil {
+      <li>
+        <svg class="pencil" viewBox="0 0 26 10" aria-hidden="true"><path d="M0 5H26"/></svg>
+        "pencil: still in doubt"
+      </li>
+    }
+  </ul>
+}
