@@ -54,6 +54,7 @@ button:not(.plain):hover, .button:hover { background: var(--leaf) }
 .masthead h1 { font-size: 1.9rem; font-variant: small-caps; letter-spacing: 0.04em }
 
 .rubric { font-size: 0.78rem; letter-spacing: 0.14em; text-transform: uppercase; color: var(--faded) }
+.ruled { display: flex; align-items: baseline; justify-content: space-between; gap: 1rem; padding-bottom: 0.25rem; border-bottom: 1px solid var(--ink) }
 .aside { font-style: italic; color: var(--faded) }
 
 .spread { display: grid; grid-template-columns: minmax(0, 1fr) minmax(0, 1fr); gap: 2rem 3.5rem }

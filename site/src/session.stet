@@ -1,17 +1,42 @@
 // The page's state. It's kept in the address, so that a reload loses nothing, Back takes back a
 // step, and each tab can have a sample of its own.
 import router
-import ./address
+import ./address { read_answers, write_answers }
 import ./rules/key { Answer }
+import ./rules/questions { Question }
 
-pub live notebook = address.read_answers(router.query("answers") else "")
-pub live candidates = key.candidates(@notebook.answers)
-pub live question = key.next_question(@notebook.answers)
+live notebook = read_answers(router.query("answers") else "")
 
-fn key_link(answers: [Answer]) -> Href { "?answers={address.write_answers(answers)}" }
+pub live answers = @notebook.answers
+pub live candidates = key.candidates(@answers)
+pub live question = key.next_question(@answers)
+
+// The position of the answer that's open to be changed.
+pub live changing = position_named(router.query("change") else "")
+
+// Straight after a change, these are the answers as they were.
+pub live before_change = router.query("was").map(text => read_answers(text).answers)
+
+fn position_named(name: Str) -> Size? { @notebook.position_of(try Question.from_name(name)) }
+
+pub fn key_link(given: [Answer]) -> Href { "?answers={write_answers(given)}" }
+
+pub fn change_link(asked: Question) -> Href {
+  "?answers={write_answers(@answers)}&change={asked.name}"
+}
 
 pub fn give(answer: Answer) {
   var next = copy @notebook
   next.add(answer)
   router.push(key_link(next.answers))
+}
+
+pub fn change(answer: Answer) {
+  position = @changing else return
+  next = @notebook.changed(position, answer) else return
+  if next.answers == @answers {
+    router.replace(key_link(@answers))
+  } else {
+    router.replace("?answers={write_answers(next.answers)}&was={write_answers(@answers)}")
+  }
 }

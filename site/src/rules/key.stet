@@ -97,6 +97,15 @@ pub fn next_question(answers: [Answer]) -> Question? {
   Question.all.first_where(question => is_worth_asking(answers, question))
 }
 
+// An answered question can be reopened at any time, but one that does damage may have to wait.
+pub fn is_premature(answers: [Answer], question: Question) -> Bool {
+  claim result
+    == (question.stage == :torn
+      and any other: Question { other.stage != :torn and could_narrow(answers, other) })
+
+  question.stage == :torn and next_question(answers) is some(next) and next.stage != :torn
+}
+
 // The replies to offer, which are those that some candidate would give.
 pub fn choices(answers: [Answer], question: Question) -> List<Sign> {
   claim every sign: Sign {

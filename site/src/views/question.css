@@ -28,6 +28,8 @@ h2 { margin-top: 0.3rem; font-size: 1.75rem; line-height: 1.15; scroll-margin-to
   transition: border-color 0.15s, box-shadow 0.15s;
 }
 
+.question button[aria-current] { border-color: var(--red); box-shadow: 0 0 0 1px var(--red) }
+
 @media (hover: hover) {
   .choice:hover { border-color: var(--ink); box-shadow: 2px 3px 0 var(--rule) }
 }

@@ -1,9 +1,16 @@
 // One question, with its replies.
 import ../rules/key { Answer }
 import ../rules/questions { Question, Stage, instruction }
+import ../session
 
-// `earlier` has the answers that come before this question.
-pub view QuestionCard(question: Question, earlier: [Answer], on.answer: Answer) {
+// `earlier` has the answers that come before this question, and `given` is the one that it
+// already has, if that's being changed.
+pub view QuestionCard(
+  question: Question,
+  earlier: [Answer],
+  given: Answer? = none,
+  on.answer: Answer,
+) {
   // The second half of a double click would otherwise answer the next question unread.
   fn reply(answer: Answer, click: PointerEvent) {
     if click.click_count != 2 { on.answer(answer) }
@@ -14,18 +21,34 @@ pub view QuestionCard(question: Question, earlier: [Answer], on.answer: Answer) 
     <h2 tabindex="-1" autofocus>
       <span class="numeral">"{earlier.size + 1}. "</span>{question.text}
     </h2>
-    if question.stage == :torn { <DamageWarning/> }
-    <p>{instruction(question)}</p>
+    if key.is_premature(session.answers, question) {
+      <HoldOff/>
+    } else {
+      if question.stage == :torn { <DamageWarning/> }
+      <p>{instruction(question)}</p>
+    }
     <div class="choices">
       for sign in key.choices(earlier, question) {
-        <button class="plain choice" on.click={reply(:saw(sign), event)}>
+        <button
+          class="plain choice"
+          aria-current={if given == :saw(sign) { "true" }}
+          on.click={reply(:saw(sign), event)}
+        >
           <span>{sign.label}</span>
         </button>
       }
     </div>
     <div class="row">
-      <button on.click={reply(:cant_tell(question), event)}>"Can't tell"</button>
+      <button
+        aria-current={if given is some(:cant_tell(_)) { "true" }}
+        on.click={reply(:cant_tell(question), event)}
+      >
+        "Can't tell"
+      </button>
       <span class="aside">"Better than a guess: it rules nothing out."</span>
+      if given is not none {
+        <a class="end" href={session.key_link(session.answers)}>"Keep my answer"</a>
+      }
     </div>
   </section>
 }
@@ -38,6 +61,13 @@ view Stages(current: Stage) {
       </li>
     }
   </ol>
+}
+
+view HoldOff() {
+  <p class="damage" role="alert">
+    <strong>"Don't tear anything yet. "</strong>
+    "A harmless question could still narrow the field. Only change this answer if the seam is already split."
+  </p>
 }
 
 view DamageWarning() {

@@ -1,0 +1,33 @@
+// The key at work, with a question on one side and the pattern on the other.
+import ../session
+import ./notes { FieldNotes }
+import ./question { QuestionCard }
+import ./sheet { Sheet }
+
+pub view Bench() {
+  <div class="spread">
+    <div>
+      if session.changing is some(position) {
+        given = session.answers[position]
+        <QuestionCard
+          key={position}
+          question={given.question()}
+          earlier={session.answers[..position]}
+          given={given}
+          on.answer={session.change(value)}
+        />
+      } else if session.question is some(asked) {
+        <QuestionCard
+          key={asked}
+          question={asked}
+          earlier={session.answers}
+          on.answer={session.give(value)}
+        />
+      } else {
+        <h2>{session.candidates.map(style => style.title).join(" or ")}</h2>
+      }
+      <FieldNotes/>
+    </div>
+    <div><Sheet candidates={session.candidates}/></div>
+  </div>
+}

@@ -1,0 +1,59 @@
+import test_tabs { css, open_tab }
+
+with test_tabs
+
+test "a change keeps the later answers that apply, says which it dropped, and can be undone" {
+  tab = open_tab("/?answers=box.raised_walls.hooded_top")
+  tab.click("Change Shape")
+  expect tab.texts(css(".choice[aria-current]")) == ["A closed box"]
+  tab.click("A tray with no lid")
+  expect tab.texts(css(".reply"))
+    == ["A tray with no lid", "No such seam: walls rise from the base"]
+  expect tab.texts(css(".report del")) == ["Top: A lid with walls of its own"]
+  expect tab.texts(css("h2")) == ["3. Do any walls have a slanting crease?"]
+  tab.click("Undo")
+  expect tab.texts(css(".topic")) == ["1. Shape", "2. Body", "3. Top"]
+  expect tab.texts(css("h2")) == ["Six-corner box"] and tab.count(css(".report")) == 0
+}
+
+test "a change that opens a harmless question takes back the request to tear" {
+  tab = open_tab("/?answers=box.side_seam.glued_top.cant_tell-end_edge")
+  expect tab.is_visible("This will damage the sample.")
+  tab.click("Change Top")
+  tab.click("Can't tell")
+  expect tab.is_visible("Changed. No other answer was lost.")
+  expect tab.texts(css("h2")) == ["5. What does the underside look like?"]
+  expect not tab.is_visible("This will damage the sample.")
+}
+
+test "reopening a tearing question doesn't ask for a tear while a harmless one is left" {
+  tab = open_tab("/?answers=box.side_seam.glued_top.cant_tell-end_edge.cant_tell-inner_flap")
+  tab.click("Change Inner flap")
+  expect tab.has_text(css(".question"), "blunt knife")
+  tab.click("Change Top")
+  tab.click("Can't tell")
+  tab.click("Change Inner flap")
+  expect tab.is_visible("Don't tear anything yet.")
+  expect not tab.has_text(css(".question"), "blunt knife")
+}
+
+test "a change that's given up, or gets the same answer, changes nothing" {
+  tab = open_tab("/?answers=box.side_seam")
+  tab.click("Change Shape")
+  match each(0..3) {
+    0 => tab.click("Keep my answer")
+    1 => tab.click("A closed box")
+    else => tab.back()
+  }
+
+  expect tab.texts(css(".reply")) == ["A closed box", "One seam joins the walls in a tube"]
+  expect tab.texts(css("h2")) == ["3. How does the top close?"] and tab.count(css(".report")) == 0
+}
+
+test "a new sample starts with no notes, and Back brings them back" {
+  tab = open_tab("/?answers=box.cant_tell-body")
+  tab.click("Start a new sample")
+  expect tab.count(css(".reply")) == 0 and tab.texts(css("h2")) == ["1. What shape is the carton?"]
+  tab.back()
+  expect tab.texts(css(".reply")) == ["A closed box", "Couldn't tell"]
+}
