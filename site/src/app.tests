@@ -1,4 +1,5 @@
 import test_tabs { css, open_tab }
+import ./rules/questions { Question, Sign }
 
 with test_tabs
 
@@ -49,4 +50,14 @@ test "a reload keeps the answers, and Back takes back the last" {
   expect tab.texts(css("h2")) == ["3. How does the top close?"]
   tab.back()
   expect tab.texts(css("h2")) == ["2. Is there a seam down one corner?"]
+}
+
+test "every reply to every question has a drawing" {
+  tab = open_tab("/")
+  for question in Question.all {
+    expect tab.has_text(css("h2"), question.text)
+    expect tab.count(css(".choice > svg:has(path)"))
+      == Sign.all.count(sign => sign.question == question)
+    tab.click("Can't tell")
+  }
 }

@@ -15,6 +15,7 @@ h2 { margin-top: 0.3rem; font-size: 1.75rem; line-height: 1.15; scroll-margin-to
 .choices { display: grid; grid-template-columns: repeat(2, minmax(0, 1fr)); gap: 0.7rem }
 
 .choice {
+  --drawing-height: 8.25rem;
   display: grid;
   grid-template-columns: minmax(0, 1fr);
   align-content: start;

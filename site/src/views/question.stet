@@ -2,6 +2,7 @@
 import ../rules/key { Answer }
 import ../rules/questions { Question, Stage, instruction }
 import ../session
+import ./signs { SignDrawing }
 
 // `earlier` has the answers that come before this question, and `given` is the one that it
 // already has, if that's being changed.
@@ -34,6 +35,7 @@ pub view QuestionCard(
           aria-current={if given == :saw(sign) { "true" }}
           on.click={reply(:saw(sign), event)}
         >
+          <SignDrawing sign={sign}/>
           <span>{sign.label}</span>
         </button>
       }
