@@ -60,9 +60,27 @@ button:not(.plain):hover, .button:hover { background: var(--leaf) }
 .spread { display: grid; grid-template-columns: minmax(0, 1fr) minmax(0, 1fr); gap: 2rem 3.5rem }
 .spread > div { display: grid; grid-template-columns: minmax(0, 1fr); align-content: start; gap: 1.25rem }
 
+.single { display: grid; grid-template-columns: minmax(0, 1fr); gap: 1.5rem; max-width: 66rem; margin: 0 auto }
+
+/* A page of the guide, inside a ruled frame. */
+.leaf {
+  display: grid;
+  grid-template-columns: minmax(0, 1fr);
+  gap: 1.75rem;
+  padding: 2.25rem clamp(1.4rem, 5vw, 3.5rem) 3rem;
+  outline: 3px double var(--ink);
+  outline-offset: calc(-1 * clamp(0.55rem, 1.5vw, 1rem));
+  background: var(--leaf);
+  box-shadow: 0 3px 16px #5b431a30, inset 0 0 4rem #d9bf7f30;
+}
+
+.leaf > header { display: grid; gap: 0.3rem; text-align: center }
+.leaf h2 { font-size: clamp(1.9rem, 5vw, 2.9rem); font-variant: small-caps; letter-spacing: 0.03em; line-height: 1.05; scroll-margin-top: 20rem }
+.leaf figcaption { margin: 0; font-size: 0.92rem; color: var(--faded); text-align: center; text-wrap: balance }
+
 /* Headings take the focus so that a screen reader reads them, but they aren't controls. */
 [tabindex="-1"]:focus { outline: none }
 
-@media (max-width: 56rem) {
+@media screen and (max-width: 56rem) {
   .spread { grid-template-columns: minmax(0, 1fr) }
 }

@@ -1,7 +1,9 @@
 import site
+import ./session
 import ./views/bench { Bench }
 import ./views/flat { Textures }
-import ./views/notes { ChangeReport }
+import ./views/notes { ChangeReport, FieldNotes }
+import ./views/plate { Plate }
 
 const config = site.Config { base: "./" }
 
@@ -13,7 +15,14 @@ view Page() {
     </header>
     <main>
       <ChangeReport/>
-      <Bench/>
+      if session.changing is none and session.candidates is [only] {
+        <div class="single">
+          <Plate key={only} style={only} answers={session.answers}/>
+          <FieldNotes/>
+        </div>
+      } else {
+        <Bench/>
+      }
     </main>
     <Textures/>
   </div>

@@ -1,0 +1,22 @@
+.figures {
+  --drawing-height: min(21rem, 72vw);
+  display: grid;
+  grid-template-columns: minmax(0, 2fr) minmax(0, 3fr);
+  gap: 1.5rem 2.5rem;
+}
+
+figure { display: grid; align-content: start; gap: 0.6rem }
+
+.plate .spread > .account { gap: 0.7rem }
+.description::first-letter { float: left; padding: 0.05em 0.08em 0 0; font-size: 3.1em; line-height: 0.8; color: var(--red) }
+b { font-variant: small-caps; letter-spacing: 0.03em }
+
+ul { margin: 0; padding: 0 }
+li { display: flex; justify-content: space-between; gap: 1rem; margin: 0; padding: 0.12rem 0; border-bottom: 1px dotted var(--rule); font-size: 0.95rem }
+.check { white-space: nowrap }
+.seen { color: var(--green) }
+.differs { color: var(--red) }
+
+@media screen and (max-width: 44rem) {
+  .figures { grid-template-columns: minmax(0, 1fr) }
+}

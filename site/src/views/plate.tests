@@ -1,0 +1,41 @@
+import test_tabs { css, open_tab }
+import ../rules/key { next_question }
+
+with test_tabs
+
+test "someone holding any style ends at its plate, with the whole pattern in ink" {
+  sample = each(Style.all)
+  tab = open_tab("/")
+  var answers = List<Answer>()
+  while next_question(answers) is some(question) {
+    tab.click(sign_of(question, sample).label)
+    answers.push(:saw(sign_of(question, sample)))
+  }
+
+  panels = [13, 13, 15, 14, 13, 13, 13, 13, 16, 5, 9, 15, 13, 17]
+  expect tab.texts(css(".plate h2")) == [sample.title]
+  expect tab.count(css(".pattern .ink .cut")) == panels[Int(sample)]
+  expect tab.count(css(".pattern .pencil .cut")) == 0
+}
+
+test "the field marks tick only what was seen" {
+  tab = open_tab("/?answers=cant_tell-shape.side_seam.no_flat_top.no_underside")
+  expect tab.texts(css(".marks li > :first-child")) == [
+    "Shape: A band, open at both ends",
+    "Body: One seam joins the walls in a tube",
+    "Header: No tab to hang it by",
+    "Walls: No slanting creases",
+    "Tucks: None at all",
+    "Corners: Plain folds, but for one seam",
+  ]
+  expect tab.texts(css(".check"))
+    == ["unchecked", "✓ seen", "unchecked", "unchecked", "unchecked", "unchecked"]
+}
+
+test "an answer can still be changed from the plate" {
+  tab = open_tab("/?answers=tucked_under.no_peg_hole.opposite_walls")
+  expect tab.is_visible("Plate I")
+  tab.click("Change Hinges")
+  tab.click("The same wall")
+  expect tab.is_visible("Plate II") and tab.texts(css("h2")) == ["Straight tuck end"]
+}
