@@ -4,6 +4,7 @@
 
 .ink { stroke: var(--ink); stroke-width: 1.4 }
 .ink .cut { fill: var(--board) }
+.ink .tinted { fill: #e6a896 }
 .pencil { stroke: var(--pencil); stroke-width: 0.9 }
 .pencil .cut { fill: #77746f09 }
 .pencil .glue { display: none }

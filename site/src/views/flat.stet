@@ -24,7 +24,7 @@ pub view Textures() {
   </svg>
 }
 
-pub view FlatPattern(sketch: Sketch, label: Str) {
+pub view FlatPattern(sketch: Sketch, label: Str, tinted: [Panel] = []) {
   live extent = (sketch.inked + sketch.penciled).flat_map(panel => laid_out(panel).outline)
 
   <svg class="flat" viewBox={view_box(@extent, 6.0)} role="img" aria-label={label}>
@@ -32,17 +32,18 @@ pub view FlatPattern(sketch: Sketch, label: Str) {
       for panel in sketch.penciled key panel { <Piece panel={panel}/> }
     </g>
     <g class="ink">
-      for panel in sketch.inked key panel { <Piece panel={panel}/> }
+      for panel in sketch.inked key panel { <Piece panel={panel} is_tinted={tinted.has(panel)}/> }
       for panel in sketch.inked if parent_of(panel) is not none key panel { <Fold panel={panel}/> }
     </g>
   </svg>
 }
 
-view Piece(panel: Panel) {
+view Piece(panel: Panel, is_tinted: Bool = false) {
   live shape = laid_out(panel)
 
   <path
     class="cut"
+    class.tinted={is_tinted}
     pathLength="1"
     d={closed_paths([@shape.outline] + @shape.holes + @shape.slots)}
   />

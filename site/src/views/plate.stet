@@ -8,6 +8,7 @@ import ../rules/traits { sign_of }
 import ../solid/scene { Scene }
 import ./carton { Carton }
 import ./flat { FlatPattern, Legend }
+import ./lookalike { Lookalike }
 
 pub view Plate(style: Style, answers: [Answer]) {
   entry = entry_for(style)
@@ -37,6 +38,7 @@ pub view Plate(style: Style, answers: [Answer]) {
       </div>
       <FieldMarks style={style} answers={answers}/>
     </div>
+    <Lookalike style={style}/>
   </article>
 }
 

@@ -39,3 +39,16 @@ test "an answer can still be changed from the plate" {
   tab.click("The same wall")
   expect tab.is_visible("Plate II") and tab.texts(css("h2")) == ["Straight tuck end"]
 }
+
+test "a crash lock is set beside a snap lock, with the flaps that differ tinted" {
+  tab = open_tab("/?answers=creased_floor")
+  expect tab.texts(css(".lookalike h3")) == ["Snap-lock bottom"]
+  expect tab.texts(css(".pair figcaption > *")) == [
+    "Crash-lock bottom",
+    "Floor: Glued flaps with two slanting creases",
+    "Snap-lock bottom",
+    "Floor: Loose flaps, locked by a tongue",
+  ]
+  expect tab.count(css(".pair > :first-child .tinted")) == 4
+  expect tab.count(css(".pair > :last-child .tinted")) == 5
+}

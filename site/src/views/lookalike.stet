@@ -1,0 +1,39 @@
+// A style and its nearest lookalike, side by side.
+import ../pattern/sketch { sketch_of }
+import ../rules/lookalikes { contrasts, how_to_tell, lookalike_of }
+import ../rules/styles { Style }
+import ../rules/traits { sign_of }
+import ./flat { FlatPattern }
+import ./signs { SignDrawing }
+
+pub view Lookalike(style: Style) {
+  other = lookalike_of(style)
+
+  <section class="lookalike">
+    <hgroup>
+      <p class="rubric">"Not to be confused with"</p>
+      <h3>{other.title}</h3>
+    </hgroup>
+    <p class="tip">{how_to_tell(style)}</p>
+    <div class="pair">
+      <Specimen style={style} other={other}/>
+      <Specimen style={other} other={style}/>
+    </div>
+    <p class="aside">"On each pattern, the tinted panels are those that the other lacks."</p>
+  </section>
+}
+
+view Specimen(style: Style, other: Style) {
+  question = contrasts(style, other)[0]
+  sign = sign_of(question, style)
+
+  <figure>
+    <SignDrawing sign={sign}/>
+    <FlatPattern
+      sketch={sketch_of([style])}
+      tinted={sketch_of([style, other]).penciled}
+      label="{style.title}, laid flat"
+    />
+    <figcaption><b>{style.title}</b><span>"{question.topic}: {sign.label}"</span></figcaption>
+  </figure>
+}
