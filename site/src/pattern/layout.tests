@@ -1,12 +1,7 @@
 import ../rules/styles { Style }
 import ./panels { panels_of }
 
-fn bounds(panel: Panel) -> (Point, Point) {
-  outline = laid_out(panel).outline
-  var low = outline[0], high = outline[0]
-  for next in outline { (low, high) = (low.min(next), high.max(next)) }
-  (low, high)
-}
+fn bounds(panel: Panel) -> (Point, Point) { outlines.bounds(laid_out(panel).outline) }
 
 fn is_on_edge(spot: Point, outline: Outline) -> Bool {
   for index, from in outline {

@@ -57,11 +57,16 @@ pub fn closed_paths(loops: [Outline]) -> Text {
   loops.map(points => open_path(points) + "Z").join("")
 }
 
+// The top left and bottom right corners of the box round the points.
+pub fn bounds(points: [Point]) -> (Point, Point) {
+  var low = points[0], high = points[0]
+  for next in points { (low, high) = (low.min(next), high.max(next)) }
+  (low, high)
+}
+
 // The `viewBox` of an SVG that shows all the points, with a margin round them.
 pub fn view_box(points: [Point], margin: F64) -> Text {
-  var low = points.first() else point(0, 0)
-  var high = low
-  for next in points { (low, high) = (low.min(next), high.max(next)) }
+  (low, high) = bounds(points)
   corner = low - vec2(margin, margin)
   size = high - corner + vec2(margin, margin)
   [corner.x, corner.y, size.x, size.y].map(number => number.to_fixed(0)).join(" ")

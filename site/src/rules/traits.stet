@@ -69,3 +69,5 @@ pub table sign_of(question: Question, style: Style) -> Sign {
 claim every question: Question {
   every style: Style { sign_of(question, style).question == question }
 }
+
+pub fn is_tray(style: Style) -> Bool { sign_of(:body, style) == :raised_walls }

@@ -5,7 +5,7 @@ import ../pattern/layout { hinge_of, parent_of }
 import ../pattern/outlines { Outline }
 import ../pattern/panels { Flap, Panel, panels_of }
 import ../rules/styles { Style }
-import ../rules/traits { sign_of }
+import ../rules/traits { is_tray }
 
 pub type Spot = Vec3<F64>
 
@@ -22,8 +22,6 @@ pub data Pose { body: F64 = 3.0, base: F64 = 3.0, top: F64 = 3.0 }
 data Fold { degrees: Int, layer: Int, move: Int }
 
 fn fold(move: Int, degrees: Int = 90, layer: Int = 0) -> Fold { Fold { degrees, layer, move } }
-
-pub fn is_tray(style: Style) -> Bool { sign_of(:body, style) == :raised_walls }
 
 table fold_of(panel: Panel) -> Fold {
   :wall(:main_face)   => fold(0, degrees: 0)

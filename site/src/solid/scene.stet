@@ -5,8 +5,9 @@ import ../pattern/outlines { Outline, point }
 import ../pattern/panels { Flap, Panel, panels_of }
 import ../pattern/shapes
 import ../rules/styles { Style }
+import ../rules/traits { is_tray }
 import ./facets { Facet, Line, back_to_front, sides_of }
-import ./folding { Pose, Spot, folded, is_tray }
+import ./folding { Pose, Spot, folded }
 
 pub data Scene {
   style: Style,

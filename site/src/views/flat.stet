@@ -24,7 +24,8 @@ pub view Textures() {
   </svg>
 }
 
-pub view FlatPattern(sketch: Sketch, label: Str, tinted: [Panel] = []) {
+// Any children are drawn over the pattern, in its coordinates.
+pub view FlatPattern(sketch: Sketch, label: Str, tinted: [Panel] = [], children: view()) {
   live extent = (sketch.inked + sketch.penciled).flat_map(panel => laid_out(panel).outline)
 
   <svg class="flat" viewBox={view_box(@extent, 6.0)} role="img" aria-label={label}>
@@ -35,6 +36,7 @@ pub view FlatPattern(sketch: Sketch, label: Str, tinted: [Panel] = []) {
       for panel in sketch.inked key panel { <Piece panel={panel} is_tinted={tinted.has(panel)}/> }
       for panel in sketch.inked if parent_of(panel) is not none key panel { <Fold panel={panel}/> }
     </g>
+    children()
   </svg>
 }
 

@@ -1,14 +1,13 @@
 // A style's page in the field guide.
 import ../guide { entry_for }
-import ../pattern/sketch { sketch_of }
 import ../rules/key { Answer }
 import ../rules/questions { Question }
 import ../rules/styles { Style }
 import ../rules/traits { sign_of }
 import ../solid/scene { Scene }
 import ./carton { Carton }
-import ./flat { FlatPattern, Legend }
 import ./lookalike { Lookalike }
+import ./plate_figures { LetteredPattern }
 
 pub view Plate(style: Style, answers: [Answer]) {
   entry = entry_for(style)
@@ -24,11 +23,7 @@ pub view Plate(style: Style, answers: [Answer]) {
         <Carton scene={Scene { style }} label="{style.title}, made up"/>
         <figcaption>"Fig. 1. The carton, made up."</figcaption>
       </figure>
-      <figure class="pattern">
-        <FlatPattern sketch={sketch_of([style])} label="{style.title}, laid flat"/>
-        <Legend/>
-        <figcaption>"Fig. 2. The flat pattern, printed side up."</figcaption>
-      </figure>
+      <LetteredPattern style={style}/>
     </div>
     <div class="spread">
       <div class="account">

@@ -52,3 +52,13 @@ test "a crash lock is set beside a snap lock, with the flaps that differ tinted"
   expect tab.count(css(".pair > :first-child .tinted")) == 4
   expect tab.count(css(".pair > :last-child .tinted")) == 5
 }
+
+test "the pattern's panels are lettered, and named underneath" {
+  tab = open_tab("/?answers=same_wall")
+  expect tab.texts(css(".parts li"))
+    == ["a front", "b side", "c back", "d glue flap", "e dust flap", "f end panel", "g tuck"]
+  expect tab.texts(css(".pattern text")).join("") == "abbcdeeeeffgg"
+  expect tab.texts(css(".pattern text[x='-130'][y='75']")) == ["c"]
+  tab.visit("/?answers=open_tray.creased_walls")
+  expect tab.texts(css(".parts li")) == ["a base", "b wall", "c collapsing wall", "d glue tab"]
+}

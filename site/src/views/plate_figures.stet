@@ -1,0 +1,26 @@
+// The large figures at the head of a plate.
+import ../pattern/labels { labels_for }
+import ../pattern/sketch { sketch_of }
+import ../rules/styles { Style }
+import ./flat { FlatPattern, Legend }
+
+pub view LetteredPattern(style: Style) {
+  live parts = labels_for(style)
+
+  <figure class="pattern">
+    <FlatPattern sketch={sketch_of([style])} label="{style.title}, laid flat">
+      for part in @parts key part.letter {
+        for index, place in part.places key index {
+          <text x={place.x} y={place.y}>"{part.letter}"</text>
+        }
+      }
+    </FlatPattern>
+    <Legend/>
+    <figcaption>
+      "Fig. 2. The flat pattern, printed side up."
+      <ul class="parts">
+        for part in @parts key part.letter { <li><i>"{part.letter}"</i>" {part.name}"</li> }
+      </ul>
+    </figcaption>
+  </figure>
+}
