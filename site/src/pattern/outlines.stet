@@ -69,7 +69,7 @@ pub fn view_box(points: [Point], margin: F64) -> Text {
   (low, high) = bounds(points)
   corner = low - vec2(margin, margin)
   size = high - corner + vec2(margin, margin)
-  [corner.x, corner.y, size.x, size.y].map(number => number.to_fixed(0)).join(" ")
+  [corner.x, corner.y, size.x, size.y].map(number => "{number.round_to(1)}").join(" ")
 }
 
 expect closed_paths([rectangle(1, 2, 5, 9)]) == "M1 2L1 9L5 9L5 2Z"

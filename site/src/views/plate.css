@@ -5,8 +5,6 @@
   gap: 1.5rem 2.5rem;
 }
 
-figure { display: grid; align-content: start; gap: 0.6rem }
-
 .plate .spread > .account { gap: 0.7rem }
 .description::first-letter { float: left; padding: 0.05em 0.08em 0 0; font-size: 3.1em; line-height: 0.8; color: var(--red) }
 b { font-variant: small-caps; letter-spacing: 0.03em }

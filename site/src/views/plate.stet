@@ -4,10 +4,9 @@ import ../rules/key { Answer }
 import ../rules/questions { Question }
 import ../rules/styles { Style }
 import ../rules/traits { sign_of }
-import ../solid/scene { Scene }
-import ./carton { Carton }
+import ./lettered { LetteredPattern }
 import ./lookalike { Lookalike }
-import ./plate_figures { LetteredPattern }
+import ./model { Model }
 
 pub view Plate(style: Style, answers: [Answer]) {
   entry = entry_for(style)
@@ -19,10 +18,7 @@ pub view Plate(style: Style, answers: [Answer]) {
       <p class="aside"><span lang="la">{entry.latin}</span>". Also called {entry.also_called}."</p>
     </header>
     <div class="figures">
-      <figure>
-        <Carton scene={Scene { style }} label="{style.title}, made up"/>
-        <figcaption>"Fig. 1. The carton, made up."</figcaption>
-      </figure>
+      <Model style={style}/>
       <LetteredPattern style={style}/>
     </div>
     <div class="spread">

@@ -1,4 +1,4 @@
-// The large figures at the head of a plate.
+// A plate's flat pattern, with its panels lettered and named.
 import ../pattern/labels { labels_for }
 import ../pattern/sketch { sketch_of }
 import ../rules/styles { Style }
