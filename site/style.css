@@ -84,3 +84,8 @@ button:not(.plain):hover, .button:hover { background: var(--leaf) }
 @media screen and (max-width: 56rem) {
   .spread { grid-template-columns: minmax(0, 1fr) }
 }
+
+@media print {
+  body, .leaf { box-shadow: none }
+  .masthead, .screen-only { display: none }
+}

@@ -1,4 +1,5 @@
 import site
+import ./rules/styles { Style }
 import ./session
 import ./views/bench { Bench }
 import ./views/flat { Textures }
@@ -15,7 +16,9 @@ view Page() {
     </header>
     <main>
       <ChangeReport/>
-      if session.changing is none and session.candidates is [only] {
+      if session.browsing is some(style) {
+        <Browsing style={style}/>
+      } else if session.changing is none and session.candidates is [only] {
         <div class="single">
           <Plate key={only} style={only} answers={session.answers}/>
           <FieldNotes/>
@@ -25,5 +28,21 @@ view Page() {
       }
     </main>
     <Textures/>
+  </div>
+}
+
+view Browsing(style: Style) {
+  <div class="single">
+    <div class="row screen-only">
+      <a href={session.key_link(session.answers)}>"← Back to your sample"</a>
+      <p class="aside end">
+        if session.candidates.has(style) {
+          "Your sample could be this one."
+        } else {
+          "Your answers rule this one out."
+        }
+      </p>
+    </div>
+    <Plate key={style} style={style} answers={session.answers}/>
   </div>
 }

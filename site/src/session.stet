@@ -4,6 +4,7 @@ import router
 import ./address { read_answers, write_answers }
 import ./rules/key { Answer }
 import ./rules/questions { Question }
+import ./rules/styles { Style }
 
 live notebook = read_answers(router.query("answers") else "")
 
@@ -17,6 +18,9 @@ pub live changing = position_named(router.query("change") else "")
 // Straight after a change, these are the answers as they were.
 pub live before_change = router.query("was").map(text => read_answers(text).answers)
 
+// A plate that has been opened to look at, whatever the answers say.
+pub live browsing = Style.from_name(router.query("plate") else "")
+
 fn position_named(name: Str) -> Size? { @notebook.position_of(try Question.from_name(name)) }
 
 pub fn key_link(given: [Answer]) -> Href { "?answers={write_answers(given)}" }
@@ -24,6 +28,8 @@ pub fn key_link(given: [Answer]) -> Href { "?answers={write_answers(given)}" }
 pub fn change_link(asked: Question) -> Href {
   "?answers={write_answers(@answers)}&change={asked.name}"
 }
+
+pub fn plate_link(style: Style) -> Href { "?answers={write_answers(@answers)}&plate={style.name}" }
 
 pub fn give(answer: Answer) {
   var next = copy @notebook

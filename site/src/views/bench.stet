@@ -1,10 +1,14 @@
 // The key at work, with a question on one side and the pattern on the other.
+import ../rules/styles { Style }
 import ../session
+import ./field { Field }
 import ./notes { FieldNotes }
 import ./question { QuestionCard }
 import ./sheet { Sheet }
 
 pub view Bench() {
+  var traced: Style? = none
+
   <div class="spread">
     <div>
       if session.changing is some(position) {
@@ -28,6 +32,9 @@ pub view Bench() {
       }
       <FieldNotes/>
     </div>
-    <div><Sheet candidates={session.candidates}/></div>
+    <div>
+      <Sheet candidates={session.candidates} traced={@traced}/>
+      <Field candidates={session.candidates} on.point={@traced = value}/>
+    </div>
   </div>
 }

@@ -8,6 +8,9 @@
 .pencil { stroke: var(--pencil); stroke-width: 0.9 }
 .pencil .cut { fill: #77746f09 }
 .pencil .glue { display: none }
+.traced { stroke: var(--blue); stroke-width: 1.5 }
+.traced .cut { fill: #2c659126 }
+.cut { fill-rule: evenodd }
 
 .crease { fill: none; stroke-width: 0.8; stroke-dasharray: 5 3 }
 .painted-out { stroke: var(--board); stroke-width: 2.4; stroke-dasharray: 0 0.7 999 }

@@ -40,6 +40,12 @@ pub view FlatPattern(sketch: Sketch, label: Str, tinted: [Panel] = [], children:
   </svg>
 }
 
+pub view Tracing(pieces: [Panel]) {
+  <g class="traced">
+    for panel in pieces key panel { <Piece panel={panel}/> }
+  </g>
+}
+
 view Piece(panel: Panel, is_tinted: Bool = false) {
   live shape = laid_out(panel)
 

@@ -3,6 +3,7 @@ import ../pattern/sketch { sketch_of }
 import ../rules/lookalikes { contrasts, how_to_tell, lookalike_of }
 import ../rules/styles { Style }
 import ../rules/traits { sign_of }
+import ../session
 import ./flat { FlatPattern }
 import ./signs { SignDrawing }
 
@@ -12,7 +13,7 @@ pub view Lookalike(style: Style) {
   <section class="lookalike">
     <hgroup>
       <p class="rubric">"Not to be confused with"</p>
-      <h3>{other.title}</h3>
+      <h3><a href={session.plate_link(other)}>{other.title}</a></h3>
     </hgroup>
     <p class="tip">{how_to_tell(style)}</p>
     <div class="pair">
