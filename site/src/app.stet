@@ -2,8 +2,9 @@ import site
 import ./rules/styles { Style }
 import ./session
 import ./views/bench { Bench }
+import ./views/endings { Named }
 import ./views/flat { Textures }
-import ./views/notes { ChangeReport, FieldNotes }
+import ./views/notes { ChangeReport }
 import ./views/plate { Plate }
 
 const config = site.Config { base: "./" }
@@ -19,10 +20,7 @@ view Page() {
       if session.browsing is some(style) {
         <Browsing style={style}/>
       } else if session.changing is none and session.candidates is [only] {
-        <div class="single">
-          <Plate key={only} style={only} answers={session.answers}/>
-          <FieldNotes/>
-        </div>
+        <Named style={only}/>
       } else {
         <Bench/>
       }

@@ -68,11 +68,15 @@ fn are_rivals(answers: [Answer], question: Question, one: Style, other: Style) -
     and is_candidate(answers, other)
 }
 
-pub fn is_worth_asking(answers: [Answer], question: Question) -> Bool {
+// Whether the candidates disagree on this question, whether or not it has been asked.
+pub fn divides(answers: [Answer], question: Question) -> Bool {
+  Style.all.any(one => Style.all.any(other => are_rivals(answers, question, one, other)))
+}
+
+fn is_worth_asking(answers: [Answer], question: Question) -> Bool {
   claim result == could_narrow(answers, question)
 
-  not was_asked(answers, question)
-    and Style.all.any(one => Style.all.any(other => are_rivals(answers, question, one, other)))
+  not was_asked(answers, question) and divides(answers, question)
 }
 
 pub fn next_question(answers: [Answer]) -> Question? {

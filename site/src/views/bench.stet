@@ -1,6 +1,7 @@
 // The key at work, with a question on one side and the pattern on the other.
 import ../rules/styles { Style }
 import ../session
+import ./endings { Undecided }
 import ./field { Field }
 import ./notes { FieldNotes }
 import ./question { QuestionCard }
@@ -28,7 +29,7 @@ pub view Bench() {
           on.answer={session.give(value)}
         />
       } else {
-        <h2>{session.candidates.map(style => style.title).join(" or ")}</h2>
+        <Undecided/>
       }
       <FieldNotes/>
     </div>

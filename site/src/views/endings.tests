@@ -1,0 +1,29 @@
+import test_tabs { css, open_tab }
+
+with test_tabs
+
+const at_last_resort = "/?answers=box.cant_tell-body.glued_top.cant_tell-end_edge"
+
+test "someone who won't tear is shown what's left, and can settle it by a second look" {
+  tab = open_tab(at_last_resort)
+  tab.click("Can't tell")
+  expect tab.texts(css("h2")) == ["2 styles still fit"]
+  expect tab.texts(css(".suspects a")) == ["Full-overlap seal end", "Economy seal end"]
+  expect tab.texts(css(".undecided li")) == [
+    "Seen edge on, is the glued end double all the way?",
+    "How far does the hidden flap reach? (damages the sample)",
+  ]
+  tab.click("Seen edge on, is the glued end double all the way?")
+  tab.click("The inner flap stops short")
+  expect tab.texts(css("h2")) == ["Economy seal end"]
+  expect tab.texts(css(".verdict")) == ["Named in 5 questions, with no need to tear."]
+}
+
+test "the verdict owns up to a split seam" {
+  tab = open_tab(at_last_resort)
+  tab.click("Right across the end")
+  expect tab.texts(css("h2")) == ["Full-overlap seal end"]
+  expect tab.texts(css(".verdict")) == ["Named in 5 questions, at the cost of a seam."]
+  tab.click("Name another")
+  expect tab.texts(css("h2")) == ["1. What shape is the carton?"]
+}
