@@ -101,13 +101,15 @@ pub fn next_question(answers: [Answer]) -> Question? {
   Question.all.first_where(question => is_worth_asking(answers, question))
 }
 
-// An answered question can be reopened at any time, but one that does damage may have to wait.
-pub fn is_premature(answers: [Answer], question: Question) -> Bool {
+// An answered question can be reopened at any time, so the page asks this before it tells anyone
+// how to tear.
+pub fn is_last_resort(answers: [Answer], question: Question) -> Bool {
   claim result
-    == (question.stage == :torn
-      and any other: Question { other.stage != :torn and could_narrow(answers, other) })
+    == (divides(answers, question)
+      and every other: Question { other.stage == :torn or not could_narrow(answers, other) })
 
-  question.stage == :torn and next_question(answers) is some(next) and next.stage != :torn
+  if next_question(answers) is some(next) and next.stage != :torn { return false }
+  divides(answers, question)
 }
 
 // The replies to offer, which are those that some candidate would give.

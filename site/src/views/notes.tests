@@ -33,8 +33,14 @@ test "reopening a tearing question doesn't ask for a tear while a harmless one i
   tab.click("Change Top")
   tab.click("Can't tell")
   tab.click("Change Inner flap")
-  expect tab.is_visible("Don't tear anything yet.")
+  expect tab.is_visible("Don't tear anything for this.")
   expect not tab.has_text(css(".question"), "blunt knife")
+}
+
+test "nor does it once the carton has been named some other way" {
+  tab = open_tab("/?answers=glued_top.stepped_edge.cant_tell-inner_flap")
+  tab.click("Change Inner flap")
+  expect tab.is_visible("Don't tear anything for this.")
 }
 
 test "a change that's given up, or gets the same answer, changes nothing" {

@@ -22,11 +22,13 @@ pub view QuestionCard(
     <h2 tabindex="-1" autofocus>
       <span class="numeral">"{earlier.size + 1}. "</span>{question.text}
     </h2>
-    if key.is_premature(session.answers, question) {
-      <HoldOff/>
-    } else {
-      if question.stage == :torn { <DamageWarning/> }
+    if question.stage != :torn {
       <p>{instruction(question)}</p>
+    } else if key.is_last_resort(session.answers, question) {
+      <DamageWarning/>
+      <p>{instruction(question)}</p>
+    } else {
+      <HoldOff/>
     }
     <div class="choices">
       for sign in key.choices(earlier, question) {
@@ -67,8 +69,8 @@ view Stages(current: Stage) {
 
 view HoldOff() {
   <p class="damage" role="alert">
-    <strong>"Don't tear anything yet. "</strong>
-    "A harmless question could still narrow the field. Only change this answer if the seam is already split."
+    <strong>"Don't tear anything for this. "</strong>
+    "The key doesn't need it just now, so only change this answer if the seam is already split."
   </p>
 }
 
