@@ -26,19 +26,8 @@ pub fn example_of(sign: Sign) -> Scene? {
     :glued_top => top_ajar(:full_seal, 2.6, [:lid])
     :hooded_top => Scene { style: :six_corner, pose: Pose { top: 1.7 }, marked: [:hood_wall] }
 
-    :tucked_under => Scene {
-      style: :reverse_tuck,
-      pose: Pose { base: 2.7 },
-      tilt: -35,
-      marked: [:lid, :tuck],
-    }
-    :glued_under => Scene {
-      style: :full_seal,
-      pose: Pose { base: 2.6 },
-      turn: 212,
-      tilt: -24,
-      marked: [:lid],
-    }
+    :tucked_under => bottom_ajar(:straight_tuck)
+    :glued_under => bottom_ajar(:full_seal)
     :locked_under => Scene { style: :snap_lock, tilt: -52, marked: [:snap_side, :snap_cover] }
     :solid_under => Scene { style: :four_corner, tilt: -40 }
 
@@ -100,6 +89,10 @@ pub fn example_of(sign: Sign) -> Scene? {
 
 fn top_ajar(style: Style, top: F64, marked: List<Flap>) -> Scene {
   Scene { style, pose: Pose { top }, turn: 212, marked }
+}
+
+fn bottom_ajar(style: Style) -> Scene {
+  Scene { style, pose: Pose { base: 2.5 }, turn: 212, tilt: -24, marked: [:lid, :tuck] }
 }
 
 fn both_ends_open(style: Style, moves: F64) -> Scene {

@@ -2,8 +2,12 @@
 import ../pattern/sketch { sketch_of }
 import ../rules/lookalikes { contrasts, how_to_tell, lookalike_of }
 import ../rules/styles { Style }
-import ../rules/traits { sign_of }
+import ../rules/traits { is_tray, sign_of }
 import ../session
+import ../solid/examples { example_of }
+import ../solid/portraits { portrait_of }
+import ../solid/scene { Scene }
+import ./carton { Carton }
 import ./flat { FlatPattern }
 import ./signs { SignDrawing }
 
@@ -29,7 +33,12 @@ view Specimen(style: Style, other: Style) {
   sign = sign_of(question, style)
 
   <figure>
-    <SignDrawing sign={sign}/>
+    match example_of(sign) {
+      // A viewpoint that suits a tube would show the wrong side of a tray.
+      some(scene) if is_tray(scene.style) != is_tray(style) => <Carton scene={portrait_of(style)}/>
+      some(scene) => <Carton scene={Scene { ..scene, style }}/>
+      none => <SignDrawing sign={sign}/>
+    }
     <FlatPattern
       sketch={sketch_of([style])}
       tinted={sketch_of([style, other]).penciled}

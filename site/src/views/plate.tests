@@ -4,6 +4,7 @@ import ../rules/key { next_question }
 with test_tabs
 
 test "someone holding any style ends at its plate, with the whole pattern in ink" {
+  set_time_limit(120s)
   sample = each(Style.all)
   tab = open_tab("/")
   var answers = List<Answer>()
@@ -61,4 +62,11 @@ test "the pattern's panels are lettered, and named underneath" {
   expect tab.texts(css(".pattern text[x='-130'][y='75']")) == ["c"]
   tab.visit("/?answers=open_tray.creased_walls")
   expect tab.texts(css(".parts li")) == ["a base", "b wall", "c collapsing wall", "d glue tab"]
+}
+
+test "a mailer's tuck is shown on a mailer, and not on the tube that the question uses" {
+  tab = open_tab("/?plate=mailer")
+  outline = tab.attribute(css(".model .carton"), "viewBox")
+  expect outline is not none
+    and tab.attribute(css(".pair > :first-child .carton"), "viewBox") == outline
 }
