@@ -56,6 +56,7 @@ button:not(.plain):hover, .button:hover { background: var(--leaf) }
 .rubric { font-size: 0.78rem; letter-spacing: 0.14em; text-transform: uppercase; color: var(--faded) }
 .ruled { display: flex; align-items: baseline; justify-content: space-between; gap: 1rem; padding-bottom: 0.25rem; border-bottom: 1px solid var(--ink) }
 .aside { font-style: italic; color: var(--faded) }
+.footnote { font-size: 0.88rem }
 
 .spread { display: grid; grid-template-columns: minmax(0, 1fr) minmax(0, 1fr); gap: 2rem 3.5rem }
 .spread > div { display: grid; grid-template-columns: minmax(0, 1fr); align-content: start; gap: 1.25rem }

@@ -29,9 +29,9 @@ pub table Question | stage: Stage | topic: Str        | text: Str {
 // What to do with the sample in order to answer.
 pub table instruction(question: Question) -> Str {
   :shape      => "Set it on the desk just as it came, and don't open anything yet. Go by the build, and not by the proportions."
-  :body       => "Run a fingernail round the walls. A seam is a cut edge, glued down along the whole of one corner, where the other three are plain folds."
-  :top        => "Look round the edges of the top, without lifting it. A tuck leaves a narrow slit along one edge."
-  :underside  => "Turn the carton over, and look at the face that it stood on."
+  :body       => "Run a fingernail round the walls. A seam is a cut edge, glued down along the whole of one corner, where the other three are plain folds. The drawings come apart to show it, but leave yours whole."
+  :top        => "Look round the edges of the top, without lifting it. A tuck leaves a narrow slit along one edge. The lids are drawn ajar, but leave yours shut."
+  :underside  => "Turn the carton over, and look at the face that it stood on. Leave it shut, though some are drawn ajar."
   :header     => "Look for a tab with a hole in it, cut from the same piece of board. A stuck-on plastic hook doesn't count."
   :hinges     => "Each end has a smooth fold on one long edge, and a slit on the other. Find the fold at the top, and follow that wall down."
   :walls      => "Tilt it under a lamp, and look for a crease that rises at 45° from a bottom corner."

@@ -2,7 +2,6 @@
 
 h3 { font-size: 1.6rem; font-variant: small-caps; letter-spacing: 0.03em }
 .tip { max-width: 40rem; margin: 0 auto; font-size: 1.08rem; text-wrap: balance }
-.aside { font-size: 0.9rem }
 
 .pair { display: grid; grid-template-columns: repeat(auto-fit, minmax(min(16rem, 100%), 1fr)); gap: 1.5rem 3.5rem; margin-top: 0.5rem }
 

@@ -24,7 +24,9 @@ pub view Lookalike(style: Style) {
       <Specimen style={style} other={other}/>
       <Specimen style={other} other={style}/>
     </div>
-    <p class="aside">"On each pattern, the tinted panels are those that the other lacks."</p>
+    <p class="aside footnote">
+      "On each pattern, the tinted panels are those that the other lacks."
+    </p>
   </section>
 }
 

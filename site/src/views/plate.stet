@@ -54,5 +54,8 @@ view FieldMarks(style: Style, answers: [Answer]) {
         </li>
       }
     </ul>
+    <p class="aside footnote">
+      "Try the unchecked marks too. If one is wrong, your sample is another style, or a variant that this key doesn't know."
+    </p>
   </section>
 }

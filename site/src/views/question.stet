@@ -54,6 +54,11 @@ pub view QuestionCard(
         <a class="end" href={session.key_link(session.answers)}>"Keep my answer"</a>
       }
     </div>
+    if earlier.any(answer => answer is :saw(_)) {
+      <p class="aside footnote">
+        "Only replies that agree with your earlier answers are shown. If none fits, one of those may need changing."
+      </p>
+    }
   </section>
 }
 
