@@ -61,3 +61,22 @@ test "every reply to every question has a drawing" {
     tab.click("Can't tell")
   }
 }
+
+test "each kind of screen fits a small phone" {
+  set_time_limit(120s)
+  tab = open_tab("/")
+  tab.resize(340, 700)
+  for address in [
+    "/?answers=cant_tell-shape.cant_tell-body.cant_tell-top",
+    "/?answers=glued_top.cant_tell-end_edge.cant_tell-inner_flap",
+    "/?answers=creased_floor&was=box.raised_walls",
+  ] {
+    tab.visit(address)
+    expect not tab.overflows_horizontally(css("html"))
+  }
+}
+
+test "random clicking breaks nothing" {
+  set_time_limit(120s)
+  open_tab(each("/", "/?answers=box.side_seam&change=hat&plate=hat&was=hat")).run_random_steps(40)
+}

@@ -10,7 +10,7 @@ import ./sheet { Sheet }
 pub view Bench() {
   var traced: Style? = none
 
-  <div class="spread">
+  <div class="spread bench">
     <div>
       if session.changing is some(position) {
         given = session.answers[position]

@@ -14,3 +14,7 @@ text {
 .parts { display: flex; flex-wrap: wrap; justify-content: center; gap: 0 0.9rem; margin: 0; padding: 0; list-style: none }
 .parts li { margin: 0 }
 .parts i { color: var(--red) }
+
+@media screen and (max-width: 30rem) {
+  text { font-size: 19px }
+}

@@ -18,3 +18,8 @@ li { display: flex; justify-content: space-between; gap: 1rem; margin: 0; paddin
 @media screen and (max-width: 44rem) {
   .figures { grid-template-columns: minmax(0, 1fr) }
 }
+
+@media print {
+  .plate { zoom: 0.62 }
+  .plate .figures { --drawing-height: 21rem }
+}
