@@ -73,6 +73,28 @@ pub fn Notebook.changed(self, position: Size, answer: Answer) -> Notebook? {
     }
   }
 
+  // Whichever candidate she turns out to be holding, all that she later saw of it is still there.
+  claim if result is some(after) {
+    every sample: Style {
+      every later in @answers[position + 1..] {
+        if is_candidate(after.answers, sample)
+            and later is :saw(sign)
+            and sign_of(sign.question, sample) == sign {
+          after.answers.has(later)
+        }
+      }
+    }
+  }
+
+  // A candidate that fits the new answer stays one, so a change to "can't tell" eliminates nothing.
+  claim if result is some(after) {
+    every sample: Style {
+      if answer.allows(sample) and is_candidate(@answers, sample) {
+        is_candidate(after.answers, sample)
+      }
+    }
+  }
+
   // Nothing is written down that she didn't say.
   claim if result is some(after) {
     every kept in after.answers { kept == answer or @answers.has(kept) }
