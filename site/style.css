@@ -33,7 +33,8 @@ body {
   line-height: 1.4;
 }
 
-h1, h2, h3, p, figure { margin: 0 }
+h1, h2, h3, p { margin-block: 0 }
+figure { margin: 0 }
 h1, h2, h3 { font-weight: 400; letter-spacing: 0 }
 
 button:not(.plain), .button { padding-inline: 1.1rem; border: 1px solid var(--ink); background: none; color: var(--ink) }

@@ -17,8 +17,8 @@ pub data Facet {
 
 data Plane { origin: Spot, normal: Spot }
 
-// A corner that's this close to a plane is taken to be on it, since hinged panels share an edge.
-const tolerance = 0.001
+// A sliver isn't cut off, since the rest of its facet would then be painted over half its edge.
+fn is_sliver(part: F64, rest: F64) -> Bool { part <= 0.001 + rest / 100.0 }
 
 // No order of whole panels would do, since flaps interlock. So each facet's plane in turn divides
 // the rest into those behind it and those in front, and cuts any that crosses it.
@@ -28,9 +28,10 @@ pub fn back_to_front(facets: [Facet]) -> List<Facet> {
   far = Plane { ..near, normal: near.normal * -1.0 }
   var behind = List<Facet>(), in_front = List<Facet>()
   for facet in facets[1..] {
-    if not far.has_part_of(facet) {
+    (forward, backward) = (near.reach(facet), far.reach(facet))
+    if is_sliver(backward, forward) {
       in_front.push(facet)
-    } else if not near.has_part_of(facet) {
+    } else if is_sliver(forward, backward) {
       behind.push(facet)
     } else {
       in_front.push(near.clip(facet))
@@ -43,8 +44,11 @@ pub fn back_to_front(facets: [Facet]) -> List<Facet> {
 
 fn Plane.height(self, spot: Spot) -> F64 { (spot - @origin).dot(@normal) }
 
-fn Plane.has_part_of(self, facet: Facet) -> Bool {
-  facet.loops[0].any(spot => @height(spot) > tolerance)
+// How far the facet stands out from the plane, on the side which the normal points to.
+fn Plane.reach(self, facet: Facet) -> F64 {
+  var farthest = 0.0
+  for spot in facet.loops[0] { farthest = max(farthest, @height(spot)) }
+  farthest
 }
 
 // The part of the facet that's on the side which the normal points to.

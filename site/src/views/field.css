@@ -2,7 +2,7 @@ ul {
   --drawing-height: 3.5rem;
   --line-width: 0.7;
   display: grid;
-  grid-template-columns: repeat(auto-fill, minmax(max(4rem, 12.5%), 1fr));
+  grid-template-columns: repeat(auto-fill, minmax(max(3.6rem, 12.5%), 1fr));
   gap: 0.6rem 0.35rem;
   margin: 0.7rem 0 0;
   padding: 0;
