@@ -38,7 +38,7 @@ pub table instruction(question: Question) -> Str {
   :end_edge   => "Hold a narrow wall toward you, and sight along the cut edges of the long flaps at the bottom. Don't pick at the glue."
   :tucks      => "Ease open whatever opens freely. A tuck is the round-cornered tongue on a lid. If a flap resists, it's glued, so leave it."
   :floor      => "Open the top if it opens freely, take out what's inside, and look straight down."
-  :corners    => "Lift any lid, and look at a corner from the inside."
+  :corners    => "Lift the lid if it lifts freely, and look at a corner from the inside."
   :profile    => "Slide out both tucks, straighten the lids, and look at the carton from its narrow side."
   :inner_flap => "Work a blunt knife under the outer flap of the glued bottom, and peel back that flap alone."
   :laid_flat  => "Work a blunt knife down the glued side seam, and spread the walls out as far as they will go."
