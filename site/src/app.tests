@@ -80,3 +80,12 @@ test "random clicking breaks nothing" {
   set_time_limit(120s)
   open_tab(each("/", "/?answers=box.side_seam&change=hat&plate=hat&was=hat")).run_random_steps(40)
 }
+
+test "each drawing goes with its own reply" {
+  tab = open_tab("/?answers=glued_top")
+  expect tab.texts(css(".choice:has(.inner[d^='M8 72h98'])")) == ["Two long flaps, right across"]
+  tab.visit("/?answers=open_tray")
+  expect tab.texts(css(".choice:has(.crease)")) == ["Slanting creases at the corners"]
+  tab.visit("/?answers=tucked_under")
+  expect tab.texts(css(".choice:has(.marked)")) == ["A tab with a peg hole"]
+}

@@ -70,3 +70,19 @@ test "a mailer's tuck is shown on a mailer, and not on the tube that the questio
   expect outline is not none
     and tab.attribute(css(".pair > :first-child .carton"), "viewBox") == outline
 }
+
+test "going on to the lookalike's plate brings its own model and its own advice" {
+  tab = open_tab("/?plate=four_corner")
+  expect tab.count(css(".model .crease")) > 0
+  expect tab.has_text(css(".tip"), "Here all four are a single cut edge")
+  tab.click("Roll-end tray")
+  expect tab.count(css(".model .crease")) == 0
+  expect tab.has_text(css(".tip"), "Here two of them are thick and folded")
+}
+
+test "a sleeve's pattern is creased at its four corners, and nowhere else" {
+  tab = open_tab("/?plate=sleeve")
+  expect tab.count(css(".pattern .flat .crease")) == 4
+  expect tab.count(css(".pattern .crease:is([d='M0 0L0 150'], [d='M140 0L140 150'])")) == 2
+  expect tab.count(css(".pattern .crease:is([d='M-60 0L-60 150'], [d='M-200 0L-200 150'])")) == 2
+}
