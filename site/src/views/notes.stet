@@ -5,7 +5,7 @@ import ../session
 pub view FieldNotes() {
   if session.answers.is_empty() { return }
 
-  <section class="notes">
+  <section class="notes screen-only">
     <header class="ruled">
       <h3 class="rubric">"Your field notes"</h3>
       <a href={session.key_link([])}>"Start a new sample"</a>
@@ -28,7 +28,7 @@ pub view ChangeReport() {
   before = session.before_change else return
   dropped = before.filter(answer => not was_asked(session.answers, answer.question()))
 
-  <div class="report" role="status">
+  <div class="report screen-only" role="status">
     <p>
       match dropped.size {
         0 => "Changed. No other answer was lost."
