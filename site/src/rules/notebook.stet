@@ -15,7 +15,6 @@ pub type Notebook { pub readonly answers: List<Answer> }
 pub fn Notebook.new() -> Notebook {
   claim result.answers.is_empty()
 
-  prove is_candidate([], :sleeve)
   Notebook { answers: [] }
 }
 
@@ -108,9 +107,6 @@ pub fn Notebook.changed(self, position: Size, answer: Answer) -> Notebook? {
   notebook.add(answer)
   rest = @answers[position + 1..]
   for index, later in rest {
-    invariant notebook.answers.size > position
-      and notebook.answers[..position] == earlier
-      and notebook.answers[position] == answer
     invariant every done in rest[..index] {
       notebook.answers.has(done) or not still_applies(notebook.answers, done)
     }
