@@ -70,6 +70,14 @@ fn are_rivals(answers: [Answer], question: Question, one: Style, other: Style) -
 
 // Whether the candidates disagree on this question, whether or not it has been asked.
 pub fn divides(answers: [Answer], question: Question) -> Bool {
+  claim result == any one: Style {
+    any other: Style {
+      is_candidate(answers, one)
+        and is_candidate(answers, other)
+        and sign_of(question, one) != sign_of(question, other)
+    }
+  }
+
   Style.all.any(one => Style.all.any(other => are_rivals(answers, question, one, other)))
 }
 

@@ -1,5 +1,5 @@
 // The answers that have been given, and what happens to later ones when an earlier one changes.
-import ./key { Answer, is_candidate, was_asked }
+import ./key { Answer, divides, is_candidate, was_asked }
 import ./questions { Question }
 import ./styles { Style }
 import ./traits { sign_of }
@@ -27,6 +27,20 @@ fn leaves_a_candidate(answers: [Answer], answer: Answer) -> Bool {
 // Something that was seen still applies if some candidate has it. "Can't tell" still applies if
 // some candidate has the part that the question was about.
 pub fn still_applies(answers: [Answer], answer: Answer) -> Bool {
+  claim if answer is :saw(sign) {
+    result == any style: Style {
+      is_candidate(answers, style) and sign_of(sign.question, style) == sign
+    }
+  }
+
+  claim if answer is :cant_tell(question) {
+    result == any style: Style {
+      is_candidate(answers, style) and not sign_of(question, style).is_moot
+    }
+  }
+
+  claim if answer is :cant_tell(question) and divides(answers, question) { result }
+
   match answer {
     :saw(_) => leaves_a_candidate(answers, answer)
     :cant_tell(question) =>
@@ -81,6 +95,16 @@ pub fn Notebook.changed(self, position: Size, answer: Answer) -> Notebook? {
             and sign_of(sign.question, sample) == sign {
           after.answers.has(later)
         }
+      }
+    }
+  }
+
+  // "Can't tell" is how she declines to tear. It's only dropped if the candidates all agree on its
+  // question, so the change never leaves her to be asked that again.
+  claim if result is some(after) {
+    every later in @answers[position + 1..] {
+      if later is :cant_tell(question) and divides(after.answers, question) {
+        after.answers.has(later)
       }
     }
   }

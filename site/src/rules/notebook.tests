@@ -47,6 +47,38 @@ test "can't tell is kept only while the part that it was about may be there" {
     == [:saw(:open_tray), :cant_tell(:body), :cant_tell(:underside)]
 }
 
+// The questions about a part that the style hasn't got.
+fn questions_that_miss(style: Style) -> List<Question> {
+  two_tucks: List<Question> = [:hinges, :profile]
+  glued_end: List<Question> = [:end_edge, :inner_flap]
+  match style {
+    :reverse_tuck | :straight_tuck | :hang_tab => glued_end
+    :snap_lock | :crash_lock => two_tucks + glued_end
+    :tuck_and_seal => two_tucks
+    :full_seal | :economy_seal => two_tucks + [:floor]
+    :gable => two_tucks + glued_end + [:top]
+    :sleeve => two_tucks + glued_end + [:top, :underside, :floor, :laid_flat]
+    :four_corner | :roll_end_tray => two_tucks + glued_end + [:top, :laid_flat]
+    :six_corner | :mailer => two_tucks + glued_end + [:laid_flat]
+  }
+}
+
+test "once a style is named, can't tell applies to just the parts that it has" {
+  style = each(Style.all)
+  seen = Question.all.map(question => Answer.saw(sign_of(question, style)))
+  for question in Question.all {
+    expect (question, still_applies(seen, :cant_tell(question)))
+      == (question, not questions_that_miss(style).has(question))
+  }
+}
+
+test "a refusal to split the seam outlasts a change, and isn't asked again" {
+  later: List<Answer> = [:saw(:locked_under), :cant_tell(:floor), :cant_tell(:laid_flat)]
+  after = after_change([Answer.cant_tell(:shape)] + later, 0, :saw(:box)) else panic("refused")
+  expect after[1..] == later
+  expect candidates(after) == [:snap_lock, :crash_lock] and next_question(after) is none
+}
+
 test "of two later answers that now clash, the earlier stands" {
   answers: List<Answer> = [:saw(:side_seam), :saw(:box), :saw(:plain_walls), :saw(:no_tucks)]
   expect after_change(answers, 0, :saw(:raised_walls))

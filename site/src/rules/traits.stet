@@ -70,4 +70,11 @@ claim every question: Question {
   every style: Style { sign_of(question, style).question == question }
 }
 
+// Styles that lack a part all answer its question in the same way.
+claim every one: Sign {
+  every other: Sign {
+    if one.is_moot and other.is_moot and one.question == other.question { one == other }
+  }
+}
+
 pub fn is_tray(style: Style) -> Bool { sign_of(:body, style) == :raised_walls }
