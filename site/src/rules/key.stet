@@ -6,6 +6,8 @@ import ./traits { sign_of }
 pub type Answer = saw(Sign) | cant_tell(Question)
 
 pub fn Answer.question(self) -> Question {
+  claim self == :cant_tell(result) or (self is :saw(sign) and sign.question == result)
+
   match self {
     :saw(sign) => sign.question
     :cant_tell(question) => question
@@ -25,6 +27,13 @@ pub fn is_candidate(answers: [Answer], style: Style) -> Bool {
 
 pub fn candidates(answers: [Answer]) -> List<Style> {
   claim every style: Style { result.has(style) == is_candidate(answers, style) }
+
+  // A style is ruled out by something that she saw and it hasn't got, and by nothing else.
+  claim every style: Style {
+    result.has(style) == every answer in answers {
+      if answer is :saw(sign) { sign_of(sign.question, style) == sign }
+    }
+  }
 
   Style.all.filter(style => is_candidate(answers, style))
 }
@@ -107,6 +116,15 @@ pub fn next_question(answers: [Answer]) -> Question? {
   }
 
   Question.all.first_where(question => is_worth_asking(answers, question))
+}
+
+// Someone who can answer all that she's asked never has to tear, and is never left with a tie.
+pub proof fn clear_answers_need_no_tear(answers: [Answer], one: Style, other: Style) {
+  require every answer in answers { answer is :saw(_) }
+  claim if next_question(answers) is some(asked) { asked.stage != :torn }
+  claim if one != other and is_candidate(answers, one) and is_candidate(answers, other) {
+    next_question(answers) is not none
+  }
 }
 
 // An answered question can be reopened at any time, so the page asks this before it tells anyone
