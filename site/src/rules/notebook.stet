@@ -123,6 +123,10 @@ pub fn Notebook.changed(self, position: Size, answer: Answer) -> Notebook? {
     every kept in after.answers { kept == answer or @answers.has(kept) }
   }
 
+  // The same answer again changes nothing.
+  claim if answer == @answers[position] { result is some(after) and after.answers == @answers }
+
+  if answer == @answers[position] { return self }
   earlier = @answers[..position]
   if answer.question() != @answers[position].question() { return none }
   if not leaves_a_candidate(earlier, answer) { return none }

@@ -56,6 +56,18 @@ test "a change that's given up, or gets the same answer, changes nothing" {
   expect tab.texts(css("h2")) == ["3. How does the top close?"] and tab.count(css(".report")) == 0
 }
 
+test "the same answer again doesn't even drop a can't tell about a part that isn't there" {
+  tab = open_tab("/?answers=cant_tell-shape.side_seam.no_flat_top")
+  for target in ["Change Shape", "A peaked roof with a handle", "Change Top", "Can't tell"] {
+    tab.click(target)
+  }
+
+  tab.click("Change Body")
+  tab.click("One seam joins the walls in a tube")
+  expect tab.texts(css(".topic")) == ["1. Shape", "2. Body", "3. Top"]
+  expect tab.count(css(".report")) == 0
+}
+
 test "a new sample starts with no notes, and Back brings them back" {
   tab = open_tab("/?answers=box.cant_tell-body")
   tab.click("Start a new sample")
