@@ -26,19 +26,17 @@ fn leaves_a_candidate(answers: [Answer], answer: Answer) -> Bool {
 
 // Something that was seen still applies if some candidate has it. "Can't tell" still applies if
 // some candidate has the part that the question was about.
+spec fn applies(answers: [Answer], answer: Answer) -> Bool {
+  any style: Style {
+    (every earlier in answers { earlier.allows(style) }) and match answer {
+      :saw(sign) => sign_of(sign.question, style) == sign
+      :cant_tell(question) => not sign_of(question, style).is_moot
+    }
+  }
+}
+
 pub fn still_applies(answers: [Answer], answer: Answer) -> Bool {
-  claim if answer is :saw(sign) {
-    result == any style: Style {
-      is_candidate(answers, style) and sign_of(sign.question, style) == sign
-    }
-  }
-
-  claim if answer is :cant_tell(question) {
-    result == any style: Style {
-      is_candidate(answers, style) and not sign_of(question, style).is_moot
-    }
-  }
-
+  claim result == applies(answers, answer)
   claim if answer is :cant_tell(question) and divides(answers, question) { result }
 
   match answer {
@@ -60,7 +58,17 @@ pub fn Notebook.add(edit self, answer: Answer) {
 }
 
 pub fn Notebook.position_of(self, question: Question) -> Size? {
+  claim (result is none) == not was_asked(@answers, question)
+  claim if result is some(at) { at < @answers.size and @answers[at].question() == question }
+
   @answers.find_where(answer => answer.question() == question)
+}
+
+// `start`, and then each of the later answers that applies, given those that were kept before it.
+spec fn carried_over(start: [Answer], later: [Answer]) -> [Answer] {
+  last = later.last() else return start
+  kept = carried_over(start, later[..later.size - 1])
+  if applies(kept, last) { kept + [last] } else { kept }
 }
 
 // The notebook with another answer in place of the one at `position`. If two later answers can't
@@ -77,6 +85,11 @@ pub fn Notebook.changed(self, position: Size, answer: Answer) -> Notebook? {
     after.answers.size > position
       and after.answers[..position] == @answers[..position]
       and after.answers[position] == answer
+  }
+
+  // The later ones that apply come next, in their order, and no others do.
+  claim if result is some(after) and answer != @answers[position] {
+    after.answers == carried_over(@answers[..position] + [answer], @answers[position + 1..])
   }
 
   // No later answer that still applies is lost.
@@ -142,6 +155,8 @@ pub fn Notebook.changed(self, position: Size, answer: Answer) -> Notebook? {
     invariant every kept in notebook.answers {
       kept == answer or @answers[..position + 1 + index].has(kept)
     }
+
+    invariant notebook.answers == carried_over(earlier + [answer], rest[..index])
 
     if still_applies(notebook.answers, later) { notebook.add(later) }
   }
