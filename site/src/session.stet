@@ -2,6 +2,7 @@
 // step, and each tab can have a sample of its own.
 import router
 import ./address { read_answers, write_answers }
+import ./rules/cards { card_at }
 import ./rules/key { Answer }
 import ./rules/questions { Question }
 import ./rules/styles { Style }
@@ -10,10 +11,11 @@ live notebook = read_answers(router.query("answers") else "")
 
 pub live answers = @notebook.answers
 pub live candidates = key.candidates(@answers)
-pub live question = key.next_question(@answers)
 
 // The position of the answer that's open to be changed.
 pub live changing = position_named(router.query("change") else "")
+
+pub live card = card_at(@notebook, @changing else @answers.size)
 
 // Straight after a change, these are the answers as they were.
 pub live before_change = router.query("was").map(text => read_answers(text).answers)

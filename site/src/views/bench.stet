@@ -12,21 +12,11 @@ pub view Bench() {
 
   <div class="spread bench">
     <div>
-      if session.changing is some(position) {
-        given = session.answers[position]
+      if session.card is some(card) {
         <QuestionCard
-          key={position}
-          question={given.question()}
-          earlier={session.answers[..position]}
-          given={given}
-          on.answer={session.change(value)}
-        />
-      } else if session.question is some(asked) {
-        <QuestionCard
-          key={asked}
-          question={asked}
-          earlier={session.answers}
-          on.answer={session.give(value)}
+          key={(card.question, card.given)}
+          card={card}
+          on.answer={if card.given is none { session.give(value) } else { session.change(value) }}
         />
       } else {
         <Undecided/>

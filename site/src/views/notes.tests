@@ -43,6 +43,23 @@ test "nor does it once the carton has been named some other way" {
   expect tab.is_visible("Don't tear anything for this.")
 }
 
+test "nor if it was a later answer that named it" {
+  tab = open_tab("/")
+  while not tab.is_visible("Stays glued in two pairs") { tab.click("Can't tell") }
+  tab.click("Stays glued in two pairs")
+  expect tab.texts(css("h2")) == ["Crash-lock bottom"]
+  tab.click("Change Inner flap")
+  expect tab.texts(css(".damage strong")) == ["Don't tear anything for this."]
+  expect not tab.has_text(css(".question"), "blunt knife")
+}
+
+test "a reopened question offers what the earlier answers allow, whatever the later ones say" {
+  tab = open_tab("/?answers=box.side_seam.tucked_top.locked_under")
+  tab.click("Change Top")
+  expect tab.texts(css("h2")) == ["3. How does the top close?"]
+  expect tab.texts(css(".choice")) == ["A lid that tucks in", "A flap that is glued down"]
+}
+
 test "a change that's given up, or gets the same answer, changes nothing" {
   tab = open_tab("/?answers=box.side_seam")
   tab.click("Change Shape")

@@ -1,37 +1,33 @@
 // One question, with its replies.
+import ../rules/cards { Card }
 import ../rules/key { Answer }
-import ../rules/questions { Question, Stage, instruction }
+import ../rules/questions { Stage, instruction }
 import ../session
 import ./signs { SignDrawing }
 
-// `earlier` has the answers that come before this question, and `given` is the one that it
-// already has, if that's being changed.
-pub view QuestionCard(
-  question: Question,
-  earlier: [Answer],
-  given: Answer? = none,
-  on.answer: Answer,
-) {
+pub view QuestionCard(card: Card, on.answer: Answer) {
   // The second half of a double click would otherwise answer the next question unread.
   fn reply(answer: Answer, click: PointerEvent) {
     if click.click_count != 2 { on.answer(answer) }
   }
+
+  Card { question, earlier, given, replies, caution } = card
 
   <section class="question">
     <Stages current={question.stage}/>
     <h2 tabindex="-1" autofocus>
       <span class="numeral">"{earlier.size + 1}. "</span>{question.text}
     </h2>
-    if question.stage != :torn {
-      <p>{instruction(question)}</p>
-    } else if key.is_last_resort(session.answers, question) {
-      <DamageWarning/>
-      <p>{instruction(question)}</p>
-    } else {
-      <HoldOff/>
+    match caution {
+      :harmless => <p>{instruction(question)}</p>
+      :last_resort => {
+        <DamageWarning/>
+        <p>{instruction(question)}</p>
+      }
+      :hold_off => <HoldOff/>
     }
     <div class="choices">
-      for sign in key.choices(earlier, question) {
+      for sign in replies {
         <button
           class="plain choice"
           aria-current={if given == :saw(sign) { "true" }}
