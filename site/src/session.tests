@@ -1,0 +1,159 @@
+// Compares the page with a plain model of the brief, after every click. The model shares only the
+// tables with the page, so it mustn't call anything in key, notebook, cards or sketch.
+import test_tabs { BrowserTab, css, open_tab }
+import ./pattern/panels { panels_of }
+import ./rules/questions { Sign, Stage, instruction }
+import ./rules/traits { sign_of }
+
+with test_tabs
+
+// It has no sign if she couldn't tell.
+data Note { question: Question, sign: Sign? }
+
+fn Note.button(self) -> Text { @sign?.label else "Can't tell" }
+
+fn Note.wording(self) -> Text { @sign?.label else "Couldn't tell" }
+
+fn left_by(notes: [Note]) -> List<Style> {
+  Style.all.filter(
+    style => notes.all(it => it.sign is none or it.sign == sign_of(it.question, style))
+  )
+}
+
+fn replies_to(notes: [Note], question: Question) -> List<Sign> {
+  signs = left_by(notes).map(style => sign_of(question, style))
+  Sign.all.filter(sign => signs.has(sign))
+}
+
+fn useful_at(notes: [Note], stage: Stage) -> Question? {
+  Question.all.first_where(question => {
+    question.stage == stage
+      and notes.all(note => note.question != question)
+      and replies_to(notes, question).size > 1
+  })
+}
+
+fn harmless_next(notes: [Note]) -> Question? {
+  useful_at(notes, :closed) else useful_at(notes, :opened)
+}
+
+fn asked_next(notes: [Note]) -> Question? { harmless_next(notes) else useful_at(notes, :torn) }
+
+fn with_change(notes: [Note], position: Int, changed: Note) -> List<Note> {
+  var kept = notes[..position] + [changed]
+  for later in notes[position + 1..] {
+    signs = replies_to(kept, later.question)
+    if signs.any(sign => later.sign == sign or (later.sign is none and not sign.is_moot)) {
+      kept.push(later)
+    }
+  }
+
+  kept
+}
+
+fn expect_card(tab: BrowserTab, notes: [Note], position: Int, question: Question) {
+  is_tear = question.stage == :torn
+  is_needed = harmless_next(notes) is none and replies_to(notes, question).size > 1
+  expect tab.texts(css("h2")) == ["{position + 1}. {question.text}"]
+  expect tab.texts(css("[aria-current=step]")) == [question.stage.title]
+  expect tab.texts(css(".choice"))
+    == replies_to(notes[..position], question).map(it => copy it.label)
+  expect tab.texts(css("button[aria-current]")).join(", ")
+    == (notes.get(position)?.button() else "")
+  shown = tab.texts(css(".question"))[0]
+  expect shown.contains("This will damage the sample.") == (is_tear and is_needed)
+  expect shown.contains("Don't tear anything for this.") == (is_tear and not is_needed)
+  expect shown.contains(instruction(question)) == (not is_tear or is_needed)
+  expect_field(tab, left_by(notes))
+}
+
+fn expect_field(tab: BrowserTab, left: [Style]) {
+  panels = left.flat_map(style => panels_of(style))
+  distinct = Set.of(panels).keys()
+  shared = distinct.count(panel => panels.count(other => other == panel) == left.size)
+  expect tab.texts(css(".field li:not(.out)")) == left.map(style => copy style.title)
+  expect tab.count(css(".sheet .ink .cut")) == shared
+  expect tab.count(css(".sheet .pencil .cut")) == distinct.size - shared
+}
+
+fn expect_screen(tab: BrowserTab, notes: [Note]) {
+  left = left_by(notes)
+  expect tab.texts(css(".reply")) == notes.map(note => note.wording())
+  if asked_next(notes) is some(question) {
+    expect_card(tab, notes, notes.size, question)
+  } else if left is [only] {
+    expect tab.texts(css("h2")) == [only.title]
+    expect tab.has_text(css(".verdict"), "at the cost of a seam")
+      == notes.any(note => note.question.stage == :torn and note.sign is not none)
+  } else {
+    unsettled = Question.all.filter(question => replies_to(notes, question).size > 1)
+    expect tab.texts(css(".suspects a")) == left.map(style => copy style.title)
+    expect tab.texts(css(".undecided li"))
+      == unsettled.map(it => it.text + if it.stage == :torn { " (damages the sample)" } else { "" })
+    expect_field(tab, left)
+  }
+}
+
+// True answers to the end of the key, but for the questions that have no bit in `clear`.
+fn notes_on(sample: Style, clear: u16) -> List<Note> {
+  var notes = List<Note>()
+  while asked_next(notes) is some(question) {
+    can_tell = (clear >> Int(question)) & 1 == 1
+    notes.push(Note { question, sign: if can_tell { sign_of(question, sample) } else { none } })
+  }
+
+  notes
+}
+
+// `pick` chooses one of the replies on offer, or "can't tell".
+fn make_change(tab: BrowserTab, edit notes: List<Note>, position: Int, pick: Int) {
+  before = copy notes
+  question = before[position].question
+  tab.click("Change {question.topic}")
+  expect_card(tab, before, position, question)
+  signs = replies_to(before[..position], question)
+  note = Note { question, sign: signs.get(pick % (signs.size + 1)) }
+  tab.click(note.button())
+  if note != before[position] { notes = with_change(before, position, note) }
+  expect_screen(tab, notes)
+  dropped = before[position + 1..].filter(later => not notes.has(later))
+  expect tab.texts(css(".report del")) == dropped.map(it => "{it.question.topic}: {it.wording()}")
+  expect tab.texts(css(".report p")).has("Changed. No other answer was lost.")
+    == (notes != before and dropped.is_empty())
+  if notes == before { return }
+  tab.click("Undo")
+  expect_screen(tab, before)
+  tab.back()
+}
+
+test "the page agrees with the model as she changes her mind" (
+  sample: Style,
+  clear: u16,
+  first: (u8, u8),
+  second: (u8, u8),
+) {
+  set_time_limit(5m)
+  var notes = notes_on(sample, clear)
+  words =
+    notes.map(note => note.sign.map(sign => "{sign.name}") else "cant_tell-{note.question.name}")
+  tab = open_tab("/?answers={words.join(".")}")
+  for (position, pick) in [first, second] {
+    make_change(tab, edit notes, position % notes.size, pick)
+  }
+}
+
+test "it agrees on every card, new or reopened, for someone who can only tell by tearing" {
+  set_time_limit(120s)
+  torn = each(Question.inner_flap, :laid_flat)
+  notes = notes_on(each(Style.crash_lock, :economy_seal), u16(1) << Int(torn))
+  tab = open_tab("/")
+  for position, note in notes {
+    tab.click(note.button())
+    expect_screen(tab, notes[..position + 1])
+  }
+
+  for position, note in notes {
+    tab.click("Change {note.question.topic}")
+    expect_card(tab, notes, position, note.question)
+  }
+}
