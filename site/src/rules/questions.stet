@@ -7,6 +7,8 @@ pub table Stage | rank: Int | title: Str {
   torn          | 3         | "Seam split"
 }
 
+claim Stage.closed.rank < Stage.opened.rank < Stage.torn.rank
+
 // The key tries these in order, so the stages have to stay together. A claim on `next_question`
 // holds them to that.
 pub table Question | stage: Stage | topic: Str        | text: Str {
