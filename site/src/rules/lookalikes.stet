@@ -36,10 +36,20 @@ pub table how_to_tell(style: Style) -> Str {
 
 // The harmless questions about a part that both styles have, but have differently.
 pub fn contrasts(one: Style, other: Style) -> List<Question> {
+  claim every question in result {
+    question.stage != :torn and sign_of(question, one) != sign_of(question, other)
+  }
+
   Question.all.filter(question => {
     (this, that) = (sign_of(question, one), sign_of(question, other))
     question.stage != :torn and this != that and not this.is_moot and not that.is_moot
   })
+}
+
+// A plate draws the first of these on each of the pair, so it has to be the same one for both.
+claim every style: Style {
+  contrasts(style, lookalike_of(style)).first() is some(question)
+    and contrasts(lookalike_of(style), style).first() == question
 }
 
 expect contrasts(:reverse_tuck, :straight_tuck) == [:hinges, :profile]

@@ -1,5 +1,6 @@
 import test_tabs { css, open_tab }
 import ../rules/key { next_question }
+import ../rules/lookalikes { how_to_tell }
 
 with test_tabs
 
@@ -85,4 +86,40 @@ test "a sleeve's pattern is creased at its four corners, and nowhere else" {
   expect tab.count(css(".pattern .flat .crease")) == 4
   expect tab.count(css(".pattern .crease:is([d='M0 0L0 150'], [d='M140 0L140 150'])")) == 2
   expect tab.count(css(".pattern .crease:is([d='M-60 0L-60 150'], [d='M-200 0L-200 150'])")) == 2
+}
+
+// The numeral, another name, the lookalike, the mark that differs, and some of the description.
+table expected_plate(style: Style) -> (Str, Str, Style, Question, Str) {
+  :reverse_tuck  => ("I", "RTE", :straight_tuck, :hinges, "on opposite faces")
+  :straight_tuck => ("II", "STE", :reverse_tuck, :hinges, "both hinged on one face")
+  :hang_tab      => ("III", "header carton", :reverse_tuck, :header, "pierced for a peg")
+  :snap_lock     => ("IV", "1-2-3 bottom", :crash_lock, :floor, "lock by hand")
+  :crash_lock    => ("V", "auto-lock", :snap_lock, :floor, "glued in two pairs")
+  :tuck_and_seal => ("VI", "tuck top with", :straight_tuck, :underside, "A tuck at the top")
+  :full_seal     => ("VII", "FOSE", :economy_seal, :end_edge, "reach right across")
+  :economy_seal  => ("VIII", "economy overlap", :full_seal, :end_edge, "cut short")
+  :gable         => ("IX", "gable box", :snap_lock, :shape, "as a roof")
+  :sleeve        => ("X", "band", :full_seal, :shape, "no ends at all")
+  :four_corner   => ("XI", "Beers tray", :roll_end_tray, :walls, "four single walls")
+  :six_corner    => ("XII", "six-point", :mailer, :top, "three walls of its own")
+  :roll_end_tray => ("XIII", "double-wall", :four_corner, :walls, "A tray with no glue")
+  :mailer        => ("XIV", "RETT", :six_corner, :top, "whose wings drop inside")
+}
+
+test "every plate has its own text, and shows the mark that tells it from its lookalike" {
+  set_time_limit(120s)
+  style = each(Style.all)
+  (numeral, alias, other, mark, words) = expected_plate(style)
+  tab = open_tab("/?plate={style.name}")
+  expect tab.texts(css(".plate > header .rubric")) == ["Plate {numeral}"]
+  expect tab.has_text(css(".plate > header"), "Also called {alias}")
+  expect tab.has_text(css(".description"), words)
+  expect tab.texts(css(".lookalike h3")) == [other.title]
+  expect tab.texts(css(".tip")) == [how_to_tell(style)]
+  expect tab.texts(css(".pair figcaption > *")) == [
+    "{style.title}",
+    "{mark.topic}: {sign_of(mark, style).label}",
+    "{other.title}",
+    "{mark.topic}: {sign_of(mark, other).label}",
+  ]
 }
