@@ -39,6 +39,13 @@ expect read_answers("").answers == []
 expect read_answers("box..hat.cant_tell-hat.band.cant_tell-top").answers
   == [:saw(:box), :cant_tell(:top)]
 
+test "every answer reads back by itself" {
+  signs = Sign.all.map(sign => Answer.saw(sign))
+  for answer in signs + Question.all.map(question => Answer.cant_tell(question)) {
+    expect read_answers(write_answers([answer])).answers == [answer]
+  }
+}
+
 test "a notebook reads back as it was written" (answers: List<Answer>) {
   var written = Notebook()
   for answer in answers { written.add(answer) }

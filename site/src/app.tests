@@ -1,5 +1,7 @@
 import test_tabs { css, open_tab }
+import ./pattern/outlines { closed_paths }
 import ./rules/questions { Question, Sign }
+import ./solid/examples { example_of }
 
 with test_tabs
 
@@ -88,4 +90,19 @@ test "each drawing goes with its own reply" {
   expect tab.texts(css(".choice:has(.crease)")) == ["Slanting creases at the corners"]
   tab.visit("/?answers=tucked_under")
   expect tab.texts(css(".choice:has(.marked)")) == ["A tab with a peg hole"]
+}
+
+test "each carton that's drawn on a reply is that reply's example" {
+  set_time_limit(120s)
+  tab = open_tab("/")
+  for question in Question.all {
+    for sign in Sign.all.filter(it => it.question == question) {
+      scene = example_of(sign) else continue
+      boards = scene.patches().map(patch => ":has(.board[d='{closed_paths(patch.loops)}'])")
+      no_more = ":has(g:nth-child({boards.size}):last-child)"
+      expect tab.texts(css(".choice" + boards.join("") + no_more)) == [sign.label]
+    }
+
+    tab.click("Can't tell")
+  }
 }

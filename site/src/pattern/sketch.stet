@@ -4,7 +4,11 @@ import ./panels { Panel, panels_of }
 
 pub data Sketch { inked: List<Panel>, penciled: List<Panel> }
 
-fn has_panel(style: Style, panel: Panel) -> Bool { panels_of(style).has(panel) }
+fn has_panel(style: Style, panel: Panel) -> Bool {
+  claim result == any cut in panels_of(style) { cut == panel }
+
+  panels_of(style).has(panel)
+}
 
 // Each panel that any of the styles has, once.
 fn all_panels(styles: [Style]) -> List<Panel> {

@@ -1,4 +1,7 @@
-import test_tabs { css, open_tab }
+import test_tabs { BrowserTab, css, open_tab }
+import ../pattern/layout { laid_out }
+import ../pattern/outlines { closed_paths }
+import ../pattern/panels { Panel }
 
 with test_tabs
 
@@ -23,4 +26,40 @@ test "while the hinges are unknown, the top lid is in ink and a bottom lid is pe
   expect tab.count(css(".ink [d='M0 0L0 -60L140 -60L140 0Z']")) == 1
   expect tab.count(css(".pencil [d='M0 150L0 210L140 210L140 150Z']")) == 1
   expect tab.count(css(".pencil [d='M-200 150L-200 210L-60 210L-60 150Z']")) == 1
+}
+
+// Expects that the selector finds these panels, with their holes, and nothing else.
+fn expect_drawn(tab: BrowserTab, selector: Str, pieces: [Panel]) {
+  expect tab.count(css(selector)) == pieces.size
+  for shape in pieces.map(piece => laid_out(piece)) {
+    path = closed_paths([shape.outline] + shape.holes + shape.slots)
+    expect tab.count(css("{selector}[d='{path}']")) == 1
+  }
+}
+
+test "the very panels that two styles share are inked, and the rest are penciled" {
+  (answers, one, other) = each(
+    ("opposite_walls", Style.reverse_tuck, Style.hang_tab),
+    ("tongued_floor", Style.snap_lock, Style.gable),
+    ("box.raised_walls", Style.six_corner, Style.mailer),
+  )
+
+  tab = open_tab("/?answers={answers}")
+  shared = panels_of(one).filter(piece => panels_of(other).has(piece))
+  doubtful = (panels_of(one) + panels_of(other)).filter(piece => not shared.has(piece))
+  expect_drawn(tab, ".sheet .ink .cut", shared)
+  expect_drawn(tab, ".sheet .pencil .cut", doubtful)
+  expect tab.texts(css(".legend li:has(.pencil)")) == ["pencil: still in doubt"]
+
+  tab.hover(other.title)
+  expect_drawn(tab, ".traced .cut", panels_of(other))
+  tab.hover("Open sleeve, ruled out")
+  expect_drawn(tab, ".traced .cut", [])
+}
+
+test "the frame takes in the penciled panels too" {
+  tab = open_tab("/?answers=tucked_under.no_peg_hole")
+
+  // The penciled bottom tucks reach down to 231, and there's a margin of 6.
+  expect tab.attribute(css(".sheet .flat"), "viewBox") == "-226 -87 432 324"
 }
