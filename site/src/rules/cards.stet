@@ -82,11 +82,7 @@ pub proof fn any_reply_is_accepted(notebook: Notebook, position: Size, card: Car
   claim notebook.changed(position, :cant_tell(card.question)) is not none
   claim if card.replies.has(sign) { notebook.changed(position, :saw(sign)) is not none }
 
-  prove card.question == notebook.answers[position].question()
-  prove any style: Style { is_candidate(notebook.answers[..position], style) }
   prove every question: Question {
     every style: Style { sign_of(question, style).question == question }
   }
-
-  prove if card.replies.has(sign) { sign.question == card.question }
 }
