@@ -106,3 +106,12 @@ test "each carton that's drawn on a reply is that reply's example" {
     tab.click("Can't tell")
   }
 }
+
+test "she isn't told to peel a glued bottom when only one style that's left has one" {
+  tab = open_tab("/?answers=box.side_seam.tucked_top.cant_tell-underside.no_peg_hole.no_hinges")
+  while not tab.is_visible("This will damage the sample.") { tab.click("Can't tell") }
+  expect tab.texts(css(".field li:not(.out)"))
+    == ["Snap-lock bottom", "Crash-lock bottom", "Tuck and seal"]
+  expect tab.texts(css(".choice"))
+    == ["Falls into four shaped flaps", "Stays glued in two pairs", "Stays glued in one stack"]
+}
