@@ -63,6 +63,19 @@ pub fn card_at(notebook: Notebook, position: Size) -> Card? {
     }
   }
 
+  // Nor is she when what she'd find under the glue is a foregone conclusion.
+  claim if result is some(card) and card.caution == :last_resort {
+    any one: Style {
+      any other: Style {
+        is_candidate(said, one)
+          and is_candidate(said, other)
+          and not sign_of(card.question, one).is_moot
+          and not sign_of(card.question, other).is_moot
+          and sign_of(card.question, one) != sign_of(card.question, other)
+      }
+    }
+  }
+
   answers = notebook.answers
   given = answers.get(position)
   question = given?.question() else try next_question(answers)
