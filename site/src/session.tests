@@ -25,11 +25,16 @@ fn replies_to(notes: [Note], question: Question) -> List<Sign> {
   Sign.all.filter(sign => signs.has(sign))
 }
 
+// A tear is only any use if there's more than one thing that it could uncover.
+fn is_useful(notes: [Note], question: Question) -> Bool {
+  replies_to(notes, question).count(sign => question.stage != :torn or not sign.is_moot) > 1
+}
+
 fn useful_at(notes: [Note], stage: Stage) -> Question? {
   Question.all.first_where(question => {
     question.stage == stage
       and notes.all(note => note.question != question)
-      and replies_to(notes, question).size > 1
+      and is_useful(notes, question)
   })
 }
 
@@ -53,7 +58,7 @@ fn with_change(notes: [Note], position: Int, changed: Note) -> List<Note> {
 
 fn expect_card(tab: BrowserTab, notes: [Note], position: Int, question: Question) {
   is_tear = question.stage == :torn
-  is_needed = harmless_next(notes) is none and replies_to(notes, question).size > 1
+  is_needed = harmless_next(notes) is none and is_useful(notes, question)
   expect tab.texts(css("h2")) == ["{position + 1}. {question.text}"]
   expect tab.texts(css("[aria-current=step]")) == [question.stage.title]
   expect tab.texts(css(".choice"))
@@ -86,7 +91,7 @@ fn expect_screen(tab: BrowserTab, notes: [Note]) {
     expect tab.has_text(css(".verdict"), "at the cost of a seam")
       == notes.any(note => note.question.stage == :torn and note.sign is not none)
   } else {
-    unsettled = Question.all.filter(question => replies_to(notes, question).size > 1)
+    unsettled = Question.all.filter(question => is_useful(notes, question))
     expect tab.texts(css(".suspects a")) == left.map(style => copy style.title)
     expect tab.texts(css(".undecided li"))
       == unsettled.map(it => it.text + if it.stage == :torn { " (damages the sample)" } else { "" })

@@ -63,8 +63,20 @@ spec fn separates(answers: [Answer], question: Question, kept: Style, dropped: S
     and not Answer.saw(sign_of(question, kept)).allows(dropped)
 }
 
+// It takes no tear to see that a part is missing. So a tear is needless unless it tells apart two
+// candidates that both have the part.
+fn is_needless_tear(answers: [Answer], question: Question) -> Bool {
+  question.stage == :torn and not Style.all.any(one => Style.all.any(other => {
+    is_candidate(answers, one)
+      and is_candidate(answers, other)
+      and not sign_of(question, one).is_moot
+      and not sign_of(question, other).is_moot
+      and sign_of(question, one) != sign_of(question, other)
+  }))
+}
+
 spec fn could_narrow(answers: [Answer], question: Question) -> Bool {
-  not was_asked(answers, question) and any kept: Style {
+  not was_asked(answers, question) and not is_needless_tear(answers, question) and any kept: Style {
     any dropped: Style { separates(answers, question, kept, dropped) }
   }
 }
@@ -90,10 +102,15 @@ pub fn divides(answers: [Answer], question: Question) -> Bool {
   Style.all.any(one => Style.all.any(other => are_rivals(answers, question, one, other)))
 }
 
+// Whether an answer would be worth having, even if the question has been asked already.
+pub fn would_help(answers: [Answer], question: Question) -> Bool {
+  divides(answers, question) and not is_needless_tear(answers, question)
+}
+
 fn is_worth_asking(answers: [Answer], question: Question) -> Bool {
   claim result == could_narrow(answers, question)
 
-  not was_asked(answers, question) and divides(answers, question)
+  not was_asked(answers, question) and would_help(answers, question)
 }
 
 pub fn next_question(answers: [Answer]) -> Question? {
@@ -131,11 +148,11 @@ pub proof fn clear_answers_need_no_tear(answers: [Answer], one: Style, other: St
 // how to tear.
 pub fn is_last_resort(answers: [Answer], question: Question) -> Bool {
   claim result
-    == (divides(answers, question)
+    == (would_help(answers, question)
       and every other: Question { other.stage == :torn or not could_narrow(answers, other) })
 
   if next_question(answers) is some(next) and next.stage != :torn { return false }
-  divides(answers, question)
+  would_help(answers, question)
 }
 
 // The replies to offer, which are those that some candidate would give.

@@ -1,5 +1,5 @@
 // The two ways that the key can end: with one style, or with several.
-import ../rules/key { divides }
+import ../rules/key { would_help }
 import ../rules/questions { Question }
 import ../rules/styles { Style }
 import ../session
@@ -43,7 +43,7 @@ pub view Undecided() {
       "They share every inked panel, so you can start redrawing those. To narrow it down, take another look at:"
     </p>
     <ul>
-      for question in Question.all if divides(session.answers, question) {
+      for question in Question.all if would_help(session.answers, question) {
         <li>
           <a href={session.change_link(question)}>{question.text}</a>
           if question.stage == :torn { <span class="aside">" (damages the sample)"</span> }
