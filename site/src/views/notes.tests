@@ -92,3 +92,15 @@ test "a new sample starts with no notes, and Back brings them back" {
   tab.back()
   expect tab.texts(css(".reply")) == ["A closed box", "Couldn't tell"]
 }
+
+test "before a tear, she's offered a second look at a question whose replies have changed" {
+  // She's holding an economy seal end, but took its top for a tuck.
+  tab = open_tab("/?answers=box.side_seam.tucked_top.cant_tell-underside.no_peg_hole.no_hinges")
+  expect tab.texts(css(".choice")) == ["Two long flaps, right across", "No end is a glued panel"]
+  for target in ["Can't tell", "Change Top", "A flap that is glued down"] { tab.click(target) }
+  expect tab.is_visible("This will damage the sample.")
+  expect tab.texts(css(".damage a")) == ["Seen edge on, is the glued end double all the way?"]
+  tab.click(css(".damage a"))
+  tab.click("The inner flap stops short")
+  expect tab.texts(css("h2")) == ["Economy seal end"]
+}
