@@ -69,6 +69,9 @@ fn expect_card(tab: BrowserTab, notes: [Note], position: Int, question: Question
   expect shown.contains("This will damage the sample.") == (is_tear and is_needed)
   expect shown.contains("Don't tear anything for this.") == (is_tear and not is_needed)
   expect shown.contains(instruction(question)) == (not is_tear or is_needed)
+  gentler = Question.all.filter(other => other.stage != :torn and is_useful(notes, other))
+  expect tab.texts(css(".damage a"))
+    == if is_tear and is_needed { gentler.map(other => copy other.text) } else { [] }
   expect_field(tab, left_by(notes))
 }
 
