@@ -16,6 +16,8 @@ pub data Card {
   given: Answer?,
   replies: List<Sign>,
   caution: Caution,
+  // The harmless questions that the candidates differ on, even if she couldn't tell before.
+  second_looks: List<Question>,
 }
 
 // The card for the answer at `position`, or past the last answer, for the next question. It's
@@ -76,12 +78,20 @@ pub fn card_at(notebook: Notebook, position: Size) -> Card? {
     }
   }
 
+  // A change can give a question replies that she never saw, so "can't tell" isn't taken as final.
+  claim if result is some(card) {
+    every gentle: Question {
+      card.second_looks.has(gentle) == (gentle.stage != :torn and key.divides(said, gentle))
+    }
+  }
+
   answers = notebook.answers
   given = answers.get(position)
   question = given?.question() else try next_question(answers)
   earlier = answers[..position]
   caution = caution_for(answers, question)
-  Card { question, earlier, given, replies: choices(earlier, question), caution }
+  second_looks = Question.all.filter(other => other.stage != :torn and key.divides(answers, other))
+  Card { question, earlier, given, replies: choices(earlier, question), caution, second_looks }
 }
 
 fn caution_for(answers: [Answer], question: Question) -> Caution {

@@ -11,6 +11,7 @@ h2 { margin-top: 0.3rem; font-size: 1.75rem; line-height: 1.15; scroll-margin-to
 
 .damage { padding: 0.6rem 0.9rem; border: 1px dashed var(--red); background: #96341c10 }
 .damage strong { color: var(--red) }
+.damage ul { margin: 0.3rem 0 0 }
 
 .choices { display: grid; grid-template-columns: repeat(2, minmax(0, 1fr)); gap: 0.7rem }
 

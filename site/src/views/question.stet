@@ -1,7 +1,7 @@
 // One question, with its replies.
 import ../rules/cards { Card }
 import ../rules/key { Answer }
-import ../rules/questions { Stage, instruction }
+import ../rules/questions { Question, Stage, instruction }
 import ../session
 import ./signs { SignDrawing }
 
@@ -11,7 +11,7 @@ pub view QuestionCard(card: Card, on.answer: Answer) {
     if click.click_count != 2 { on.answer(answer) }
   }
 
-  Card { question, earlier, given, replies, caution } = card
+  Card { question, earlier, given, replies, caution, second_looks } = card
 
   <section class="question">
     <Stages current={question.stage}/>
@@ -21,7 +21,7 @@ pub view QuestionCard(card: Card, on.answer: Answer) {
     match caution {
       :harmless => <p>{instruction(question)}</p>
       :last_resort => {
-        <DamageWarning/>
+        <DamageWarning second_looks={second_looks}/>
         <p>{instruction(question)}</p>
       }
       :hold_off => <HoldOff/>
@@ -75,9 +75,16 @@ view HoldOff() {
   </p>
 }
 
-view DamageWarning() {
-  <p class="damage" role="alert">
-    <strong>"This will damage the sample. "</strong>
-    "No harmless question is left that could narrow the field. Photograph and measure the carton first, or answer “Can't tell” to leave it whole."
-  </p>
+view DamageWarning(second_looks: [Question]) {
+  <div class="damage" role="alert">
+    <p>
+      <strong>"This will damage the sample. "</strong>
+      "Photograph and measure the carton first, or answer “Can't tell” to leave it whole. No harmless question is left to ask, but you may be spared the tear by another look at:"
+    </p>
+    <ul>
+      for question in second_looks {
+        <li><a href={session.change_link(question)}>{question.text}</a></li>
+      }
+    </ul>
+  </div>
 }
