@@ -27,3 +27,11 @@ test "the verdict owns up to a split seam" {
   tab.click("Name another")
   expect tab.texts(css("h2")) == ["1. What shape is the carton?"]
 }
+
+test "finding that there's nothing to peel costs no seam" {
+  tab = open_tab("/?answers=no_floor")
+  while not tab.is_visible("There's no glued panel to peel") { tab.click("Can't tell") }
+  tab.click("There's no glued panel to peel")
+  expect tab.texts(css("h2")) == ["Open sleeve"]
+  expect tab.texts(css(".verdict")) == ["Named in 6 questions, with no need to tear."]
+}
