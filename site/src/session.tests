@@ -92,7 +92,7 @@ fn expect_screen(tab: BrowserTab, notes: [Note]) {
   } else if left is [only] {
     expect tab.texts(css("h2")) == [only.title]
     expect tab.has_text(css(".verdict"), "at the cost of a seam")
-      == notes.any(note => note.question.stage == :torn and note.sign is not none)
+      == notes.any(note => note.question.stage == :torn and note.sign?.is_moot == false)
   } else {
     unsettled = Question.all.filter(question => is_useful(notes, question))
     expect tab.texts(css(".suspects a")) == left.map(style => copy style.title)

@@ -1,4 +1,6 @@
 import test_tabs { css, open_tab }
+import ../pattern/panels { panels_of }
+import ../rules/traits { sign_of }
 
 with test_tabs
 
@@ -34,4 +36,17 @@ test "finding that there's nothing to peel costs no seam" {
   tab.click("There's no glued panel to peel")
   expect tab.texts(css("h2")) == ["Open sleeve"]
   expect tab.texts(css(".verdict")) == ["Named in 6 questions, with no need to tear."]
+}
+
+test "a tearing question only costs a seam if the style's pattern has that one to split" {
+  set_time_limit(120s)
+  (style, torn) = (each(Style.all), each(Question.inner_flap, :laid_flat))
+  pattern = panels_of(style)
+  is_tube = pattern.any(panel => panel is :flap(:seam_flap, _, _))
+  has_bottom = pattern.any(panel => panel is :flap(_, _, :bottom))
+  is_sealed = pattern.any(panel => panel is :flap(:seal_ear, _, :bottom))
+  asked = Question.all.filter(question => question.stage != :torn or question == torn)
+  tab = open_tab("/?answers={asked.map(question => copy sign_of(question, style).name).join(".")}")
+  expect tab.has_text(css(".verdict"), "at the cost of a seam")
+    == if torn == :inner_flap { is_sealed } else { is_tube and has_bottom }
 }
