@@ -9,8 +9,9 @@ import ./notes { FieldNotes }
 import ./plate { Plate }
 
 pub view Named(style: Style) {
-  live was_torn =
-    session.answers.any(answer => answer is :saw(sign) and sign.question.stage == :torn)
+  live was_torn = session.answers.any(
+    answer => answer is :saw(sign) and sign.question.stage == :torn and not sign.is_moot
+  )
   live tally = session.answers.size.with_noun("question", "questions")
 
   <div class="single">
