@@ -123,3 +123,11 @@ test "every plate has its own text, and shows the mark that tells it from its lo
     "{mark.topic}: {sign_of(mark, other).label}",
   ]
 }
+
+test "a style that's ruled out by a part it lacks, or by a tear, shows that mark" {
+  tab = open_tab("/?answers=cant_tell-shape.side_seam.tucked_top&plate=gable")
+  expect tab.texts(css(".marks li:has(.differs) > :first-child")) == ["Top: It has no flat top"]
+  tab.visit("/?answers=box.locked_under.cant_tell-floor.stays_paired&plate=snap_lock")
+  expect tab.texts(css(".marks li:has(.differs) > :first-child"))
+    == ["Laid flat: Falls into four shaped flaps"]
+}
