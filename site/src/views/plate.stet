@@ -1,9 +1,8 @@
 // A style's page in the field guide.
 import ../guide { entry_for }
 import ../rules/key { Answer }
-import ../rules/questions { Question }
+import ../rules/marks { marks_of }
 import ../rules/styles { Style }
-import ../rules/traits { sign_of }
 import ./lettered { LetteredPattern }
 import ./lookalike { Lookalike }
 import ./model { Model }
@@ -41,15 +40,13 @@ view FieldMarks(style: Style, answers: [Answer]) {
       <span class="rubric">"Your sample"</span>
     </div>
     <ul>
-      for question in Question.all if question.stage != :torn {
-        sign = sign_of(question, style)
-        if sign.is_moot { continue }
+      for mark in marks_of(style, answers) key mark.sign {
         <li>
-          <span><span class="aside">"{question.topic}: "</span>{sign.label}</span>
-          match answers.first_where(answer => answer.question() == question) {
-            some(:saw(seen)) if seen == sign => <span class="check seen">"✓ seen"</span>
-            some(:saw(_)) => <span class="check differs">"✗ differs"</span>
-            else => <span class="check aside">"unchecked"</span>
+          <span><span class="aside">"{mark.sign.question.topic}: "</span>{mark.sign.label}</span>
+          match mark.finding {
+            :seen => <span class="check seen">"✓ seen"</span>
+            :differs => <span class="check differs">"✗ differs"</span>
+            :unchecked => <span class="check aside">"unchecked"</span>
           }
         </li>
       }

@@ -1,6 +1,8 @@
 import test_tabs { css, open_tab }
 import ../rules/key { next_question }
 import ../rules/lookalikes { how_to_tell }
+import ../rules/traits { sign_of }
+import ../rules/questions { Question }
 
 with test_tabs
 

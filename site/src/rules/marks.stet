@@ -1,0 +1,33 @@
+// A style's field marks, each set against what she saw of her sample.
+import ./key { Answer, is_candidate }
+import ./questions { Question, Sign }
+import ./styles { Style }
+import ./traits { sign_of }
+
+pub type Finding = seen | differs | unchecked
+
+pub data Mark { sign: Sign, finding: Finding }
+
+pub fn marks_of(style: Style, answers: [Answer]) -> List<Mark> {
+  // A mark differs if the style has been ruled out, and only then.
+  claim (any mark in result { mark.finding == :differs }) == not is_candidate(answers, style)
+
+  // She's invited to try the unchecked marks, so none of those takes a tear.
+  claim every mark in result {
+    mark.finding != :unchecked or mark.sign.question.stage != :torn
+  }
+
+  Question.all
+    .map(question => mark_for(sign_of(question, style), answers))
+    .filter(mark => mark.is_listed())
+}
+
+fn mark_for(sign: Sign, answers: [Answer]) -> Mark {
+  if answers.any(it => it is :saw(other) and other.question == sign.question and other != sign) {
+    return Mark { sign, finding: :differs }
+  }
+
+  Mark { sign, finding: if answers.has(:saw(sign)) { :seen } else { :unchecked } }
+}
+
+fn Mark.is_listed(self) -> Bool { @sign.question.stage != :torn and not @sign.is_moot }
