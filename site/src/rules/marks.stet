@@ -9,6 +9,12 @@ pub type Finding = seen | differs | unchecked
 pub data Mark { sign: Sign, finding: Finding }
 
 pub fn marks_of(style: Style, answers: [Answer]) -> List<Mark> {
+  // The marks are the style's own, and one is only ticked if she saw it.
+  claim every mark in result {
+    mark.sign == sign_of(mark.sign.question, style)
+      and (mark.finding != :seen or answers.has(:saw(mark.sign)))
+  }
+
   // A mark differs if the style has been ruled out, and only then.
   claim (any mark in result { mark.finding == :differs }) == not is_candidate(answers, style)
 
@@ -16,6 +22,8 @@ pub fn marks_of(style: Style, answers: [Answer]) -> List<Mark> {
   claim every mark in result {
     mark.finding != :unchecked or mark.sign.question.stage != :torn
   }
+
+  prove every question: Question { sign_of(question, style).question == question }
 
   Question.all
     .map(question => mark_for(sign_of(question, style), answers))
@@ -30,4 +38,6 @@ fn mark_for(sign: Sign, answers: [Answer]) -> Mark {
   Mark { sign, finding: if answers.has(:saw(sign)) { :seen } else { :unchecked } }
 }
 
-fn Mark.is_listed(self) -> Bool { @sign.question.stage != :torn and not @sign.is_moot }
+fn Mark.is_listed(self) -> Bool {
+  @finding == :differs or (@sign.question.stage != :torn and not @sign.is_moot)
+}
