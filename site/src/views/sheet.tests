@@ -63,3 +63,9 @@ test "the frame takes in the penciled panels too" {
   // The penciled bottom tucks reach down to 231, and there's a margin of 6.
   expect tab.attribute(css(".sheet .flat"), "viewBox") == "-226 -87 432 324"
 }
+
+test "the foot of the front isn't drawn as a cut, when either style that's left has a flap there" {
+  tab = open_tab("/?answers=box.locked_under.cant_tell-floor.cant_tell-laid_flat")
+  expect tab.has_text(css(".undecided"), "you can start redrawing those")
+  expect tab.count(css(".sheet .painted-out[d='M0 150L140 150']")) > 0
+}
