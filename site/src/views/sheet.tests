@@ -1,7 +1,9 @@
 import test_tabs { BrowserTab, css, open_tab }
-import ../pattern/layout { laid_out }
-import ../pattern/outlines { closed_paths }
+import ../pattern/layout { hinge_line, laid_out, parent_of }
+import ../pattern/outlines { closed_paths, open_path }
 import ../pattern/panels { Panel }
+import ../rules/questions { Sign }
+import ../rules/traits { sign_of }
 
 with test_tabs
 
@@ -68,4 +70,22 @@ test "the foot of the front isn't drawn as a cut, when either style that's left 
   tab = open_tab("/?answers=box.locked_under.cant_tell-floor.cant_tell-laid_flat")
   expect tab.has_text(css(".undecided"), "you can start redrawing those")
   expect tab.count(css(".sheet .painted-out[d='M0 150L140 150']")) > 0
+}
+
+test "wherever a remaining style folds off an inked panel there's a crease, inked only if all do" {
+  set_time_limit(120s)
+  sign = each(Sign.all)
+  left = Style.all.filter(style => sign_of(sign.question, style) == sign)
+  if left.size == 1 { return }
+  tab = open_tab("/?answers={sign.name}")
+  pieces = Set.of(left.flat_map(style => panels_of(style))).keys()
+  shared = pieces.filter(piece => left.all(style => panels_of(style).has(piece)))
+  hinged = pieces.filter(piece => parent_of(piece) is some(parent) and shared.has(parent))
+  expect tab.count(css(".sheet .painted-out")) == hinged.size
+  for piece in hinged {
+    // The pencil has to come after the ink, or the ink would cover it.
+    layer = if shared.has(piece) { ".ink" } else { ".ink ~ .pencil" }
+    line = "[d='{open_path(hinge_line(laid_out(piece)))}']"
+    expect tab.count(css("{layer} .painted-out{line} + .crease{line}")) > 0
+  }
 }
