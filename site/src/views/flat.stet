@@ -36,6 +36,12 @@ pub view FlatPattern(sketch: Sketch, label: Str, tinted: [Panel] = [], children:
       for panel in sketch.inked key panel { <Piece panel={panel} is_tinted={tinted.has(panel)}/> }
       for panel in sketch.inked if parent_of(panel) is not none key panel { <Fold panel={panel}/> }
     </g>
+    // An inked panel's edge isn't known to be a cut while a penciled one may be hinged there.
+    <g class="pencil">
+      for panel in sketch.penciled key panel {
+        if parent_of(panel) is some(parent) and sketch.inked.has(parent) { <Fold panel={panel}/> }
+      }
+    </g>
     children()
   </svg>
 }

@@ -72,7 +72,7 @@ test "the foot of the front isn't drawn as a cut, when either style that's left 
   expect tab.count(css(".sheet .painted-out[d='M0 150L140 150']")) > 0
 }
 
-test "wherever a remaining style folds off an inked panel there's a crease, inked only if all do" {
+test "each panel that's hinged to an inked one has a crease there, in its own ink or pencil" {
   set_time_limit(120s)
   sign = each(Sign.all)
   left = Style.all.filter(style => sign_of(sign.question, style) == sign)
