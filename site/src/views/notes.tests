@@ -104,3 +104,8 @@ test "before a tear, she's offered a second look at a question whose replies hav
   tab.click("The inner flap stops short")
   expect tab.texts(css("h2")) == ["Economy seal end"]
 }
+
+test "nonsense in the address isn't reported as a change" {
+  tab = open_tab("/?answers=box.side_seam&was=hat")
+  expect tab.texts(css(".report")) == []
+}
