@@ -109,3 +109,11 @@ test "nonsense in the address isn't reported as a change" {
   tab = open_tab("/?answers=box.side_seam&was=hat")
   expect tab.texts(css(".report")) == []
 }
+
+test "a link that's cut short only reports a change if what's left of it could have been one" {
+  set_time_limit(120s)
+  was = "box.raised_walls.hooded_top"
+  size = each(0..=was.size)
+  tab = open_tab("/?answers=open_tray.raised_walls&was={was[..size]}")
+  expect tab.is_visible("Undo") == (size >= "box.raised_walls".size)
+}
