@@ -71,7 +71,7 @@ test "each kind of screen fits a small phone" {
   for address in [
     "/?answers=cant_tell-shape.cant_tell-body.cant_tell-top",
     "/?answers=glued_top.cant_tell-end_edge.cant_tell-inner_flap",
-    "/?answers=creased_floor&was=box.raised_walls",
+    "/?answers=creased_floor&was=bare_floor.raised_walls.hooded_top",
   ] {
     tab.visit(address)
     expect not tab.overflows_horizontally(css("html"))

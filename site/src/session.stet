@@ -18,12 +18,17 @@ pub live changing = position_named(router.query("change") else "")
 pub live card = card_at(@notebook, @changing else @answers.size)
 
 // Straight after a change, these are the answers as they were.
-pub live before_change = router.query("was").map(text => read_answers(text).answers)
+pub live before_change = answers_before(router.query("was") else "")
 
 // A plate that has been opened to look at, whatever the answers say.
 pub live browsing = Style.from_name(router.query("plate") else "")
 
 fn position_named(name: Str) -> Size? { @notebook.position_of(try Question.from_name(name)) }
+
+fn answers_before(text: Str) -> List<Answer>? {
+  before = read_answers(text)
+  if @notebook.is_change_of(before) { before.answers } else { none }
+}
 
 pub fn key_link(given: [Answer]) -> Href { "?answers={write_answers(given)}" }
 

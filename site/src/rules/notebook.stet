@@ -163,3 +163,13 @@ pub fn Notebook.changed(self, position: Size, answer: Answer) -> Notebook? {
 
   notebook
 }
+
+// Whether these are the answers that are left by changing one of `before`'s.
+pub fn Notebook.is_change_of(self, before: Notebook) -> Bool {
+  for position, answer in @answers {
+    previous = before.answers.get(position) else break
+    if answer != previous { return before.changed(position, answer) == self }
+  }
+
+  false
+}
