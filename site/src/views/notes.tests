@@ -1,4 +1,4 @@
-import test_tabs { css, open_tab }
+import test_tabs { css, open_tab, wait }
 
 with test_tabs
 
@@ -116,4 +116,16 @@ test "a link that's cut short only reports a change if what's left of it could h
   size = each(0..=was.size)
   tab = open_tab("/?answers=open_tray.raised_walls&was={was[..size]}")
   expect tab.is_visible("Undo") == (size >= "box.raised_walls".size)
+}
+
+test "on a phone, the whole report of a change is in sight, however far she had scrolled" {
+  set_time_limit(120s)
+  tab = open_tab("/?answers=box.side_seam.tucked_top.tucked_under.no_peg_hole.opposite_walls")
+  tab.resize(each(340, 390), 600)
+  tab.click("Change Shape")
+  tab.scroll_by(css("h2"), 0, each(100, 150, 250))
+  tab.click("A tray with no lid")
+  wait(1s)
+  report = tab.bounding_box(css(".report"))
+  expect 0.0 <= report.y <= 600.0 - report.height
 }
