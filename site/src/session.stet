@@ -51,5 +51,6 @@ pub fn change(answer: Answer) {
     router.replace(key_link(@answers))
   } else {
     router.replace("?answers={write_answers(next.answers)}&was={write_answers(@answers)}")
+    Window.scroll("html", 0, 0)  // The report of what was dropped is at the top.
   }
 }
