@@ -34,3 +34,17 @@ test "a snap lock's tongue shows from inside, and not from underneath" {
   expect showing_at(from_above, 1.0, -8.0) == :marked
   expect showing_at(Scene { ..from_above, tilt: -90 }, 1.0, 8.0) == :outside
 }
+
+test "the model can be drawn however it's folded and turned" (
+  style: Style,
+  fold: u8,
+  turn: i16,
+  tilt: u8,
+) {
+  pose = folding.pose_after(style, F64(fold % 101) / 100.0)
+  patches = Scene { style, pose, turn, tilt: Int(tilt % 181) - 90 }.patches()
+  expect patches.size >= panels_of(style).size
+  for patch in patches {
+    expect patch.loops[0].size >= 3 and patch.loops[0].all(spot => spot.length() < 400.0)
+  }
+}
