@@ -66,6 +66,17 @@ spec fn separates(answers: [Answer], question: Question, kept: Style, dropped: S
 // It takes no tear to see that a part is missing. So a tear is needless unless it tells apart two
 // candidates that both have the part.
 fn is_needless_tear(answers: [Answer], question: Question) -> Bool {
+  claim result
+    == (question.stage == :torn and every one: Style {
+      every other: Style {
+        if is_candidate(answers, one) and is_candidate(answers, other) {
+          sign_of(question, one) == sign_of(question, other)
+            or sign_of(question, one).is_moot
+            or sign_of(question, other).is_moot
+        }
+      }
+    })
+
   question.stage == :torn and not Style.all.any(one => Style.all.any(other => {
     is_candidate(answers, one)
       and is_candidate(answers, other)
@@ -148,7 +159,8 @@ pub proof fn clear_answers_need_no_tear(answers: [Answer], one: Style, other: St
 // how to tear.
 pub fn is_last_resort(answers: [Answer], question: Question) -> Bool {
   claim result
-    == (would_help(answers, question)
+    == (divides(answers, question)
+      and not is_needless_tear(answers, question)
       and every other: Question { other.stage == :torn or not could_narrow(answers, other) })
 
   if next_question(answers) is some(next) and next.stage != :torn { return false }
