@@ -146,12 +146,39 @@ pub fn next_question(answers: [Answer]) -> Question? {
   Question.all.first_where(question => is_worth_asking(answers, question))
 }
 
+// Any two styles differ on a harmless question, and a clear answer to it would have dropped one.
+proof fn a_harmless_question_is_left(answers: [Answer], one: Style, other: Style) {
+  require every answer in answers { answer is :saw(_) }
+  require one != other and is_candidate(answers, one) and is_candidate(answers, other)
+  claim any gentle: Question { gentle.stage != :torn and could_narrow(answers, gentle) }
+
+  prove any gentle: Question {
+    gentle.stage != :torn and sign_of(gentle, one) != sign_of(gentle, other)
+  }
+
+  prove every gentle: Question {
+    if gentle.stage != :torn and sign_of(gentle, one) != sign_of(gentle, other) {
+      are_rivals(answers, gentle, one, other) and could_narrow(answers, gentle)
+    }
+  }
+}
+
 // Someone who can answer all that she's asked never has to tear, and is never left with a tie.
 pub proof fn clear_answers_need_no_tear(answers: [Answer], one: Style, other: Style) {
   require every answer in answers { answer is :saw(_) }
   claim if next_question(answers) is some(asked) { asked.stage != :torn }
   claim if one != other and is_candidate(answers, one) and is_candidate(answers, other) {
     next_question(answers) is not none
+  }
+
+  prove every this: Style {
+    every that: Style {
+      if this != that and is_candidate(answers, this) and is_candidate(answers, that) {
+        any gentle: Question { gentle.stage != :torn and could_narrow(answers, gentle) }
+      }
+    }
+  } by {
+    a_harmless_question_is_left(answers, this, that)
   }
 }
 
