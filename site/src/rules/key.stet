@@ -146,16 +146,17 @@ pub fn next_question(answers: [Answer]) -> Question? {
   Question.all.first_where(question => is_worth_asking(answers, question))
 }
 
-// Any two styles differ on a harmless question, and a clear answer to it would have dropped one.
 proof fn a_harmless_question_is_left(answers: [Answer], one: Style, other: Style) {
   require every answer in answers { answer is :saw(_) }
   require one != other and is_candidate(answers, one) and is_candidate(answers, other)
   claim any gentle: Question { gentle.stage != :torn and could_narrow(answers, gentle) }
 
+  // Any two styles differ on a harmless question.
   prove any gentle: Question {
     gentle.stage != :torn and sign_of(gentle, one) != sign_of(gentle, other)
   }
 
+  // That can't have been asked, since a clear answer would have dropped one of them.
   prove every gentle: Question {
     if gentle.stage != :torn and sign_of(gentle, one) != sign_of(gentle, other) {
       are_rivals(answers, gentle, one, other) and could_narrow(answers, gentle)
