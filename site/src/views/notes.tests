@@ -129,3 +129,13 @@ test "on a phone, the whole report of a change is in sight, however far she had 
   report = tab.bounding_box(css(".report"))
   expect 0.0 <= report.y <= 600.0 - report.height
 }
+
+test "Undo gives the focus to the question, even if that was already showing" {
+  tab = open_tab("/?answers=box.side_seam.tucked_top")
+  tab.click("Change Shape")
+  tab.click("Can't tell")
+  tab.press_in("Undo", "enter")
+  expect tab.texts(css(".reply"))
+    == ["A closed box", "One seam joins the walls in a tube", "A lid that tucks in"]
+  expect tab.is_focused(css("h2", text: "4. What does the underside look like?"))
+}
