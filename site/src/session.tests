@@ -86,6 +86,7 @@ fn expect_field(tab: BrowserTab, left: [Style]) {
 
 fn expect_screen(tab: BrowserTab, notes: [Note]) {
   left = left_by(notes)
+  expect tab.is_focused(css("h2"))
   expect tab.texts(css(".reply")) == notes.map(note => note.wording())
   if asked_next(notes) is some(question) {
     expect_card(tab, notes, notes.size, question)

@@ -139,3 +139,15 @@ test "Undo gives the focus to the question, even if that was already showing" {
     == ["A closed box", "One seam joins the walls in a tube", "A lid that tucks in"]
   expect tab.is_focused(css("h2", text: "4. What does the underside look like?"))
 }
+
+test "it does the same for a tie and for a plate, whether or not the change had left them" {
+  (answers, heading) = each(
+    ("box.side_seam.glued_top.cant_tell-end_edge.cant_tell-inner_flap", "2 styles still fit"),
+    ("box.side_seam.glued_top.stepped_edge", "Economy seal end"),
+  )
+  tab = open_tab("/?answers={answers}")
+  tab.click("Change Shape")
+  tab.click(each("Can't tell", "A tray with no lid"))
+  tab.press_in("Undo", "enter")
+  expect tab.is_focused(css("h2", text: heading))
+}
