@@ -13,7 +13,7 @@ pub view Plate(style: Style, answers: [Answer]) {
   <article class="plate leaf">
     <header>
       <p class="rubric">"Plate {entry.numeral}"</p>
-      <h2 tabindex="-1" autofocus>{style.title}</h2>
+      <h2 key={answers} tabindex="-1" autofocus>{style.title}</h2>
       <p class="aside"><span lang="la">{entry.latin}</span>". Also called {entry.also_called}."</p>
     </header>
     <div class="figures">

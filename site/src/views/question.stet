@@ -15,7 +15,8 @@ pub view QuestionCard(card: Card, on.answer: Answer) {
 
   <section class="question">
     <Stages current={question.stage}/>
-    <h2 tabindex="-1" autofocus>
+    // With its key, a heading takes the focus again if Undo leads to what's already showing.
+    <h2 key={session.answers} tabindex="-1" autofocus>
       <span class="numeral">"{earlier.size + 1}. "</span>{question.text}
     </h2>
     match caution {
