@@ -34,7 +34,9 @@ pub view Named(style: Style) {
 pub view Undecided() {
   <section class="undecided">
     <p class="rubric">"The key has no more questions"</p>
-    <h2 key={session.answers} tabindex="-1" autofocus>"{session.candidates.size} styles still fit"</h2>
+    <h2 key={session.answers} tabindex="-1" autofocus>
+      "{session.candidates.size} styles still fit"
+    </h2>
     <div class="suspects">
       for style in session.candidates {
         <a href={session.plate_link(style)}><Carton scene={portrait_of(style)}/>{style.title}</a>
