@@ -35,7 +35,7 @@ pub table instruction(question: Question) -> Str {
   :top        => "Look round the edges of the top, without lifting it. A tuck leaves a narrow slit along one edge. The lids are drawn ajar, but leave yours shut."
   :underside  => "Turn the carton over, and look at the face that it stood on. Leave it shut, though some are drawn ajar."
   :header     => "Look for a tab with a hole in it, cut from the same piece of board. A stuck-on plastic hook doesn't count."
-  :hinges     => "Each end has a smooth fold on one long edge, and a slit on the other. Find the fold at the top, and follow that wall down."
+  :hinges     => "Each end has a smooth fold on one long edge, and a slit on the other. Find the fold at the top, and follow that wall down. The carton is drawn from its narrow side, with a ring on each fold."
   :walls      => "Tilt it under a lamp, and look for a crease that rises at 45° from a bottom corner."
   :end_edge   => "Hold a narrow wall toward you, and sight along the cut edges of the long flaps at the bottom. Don't pick at the glue."
   :tucks      => "Ease open whatever opens freely. A tuck is the round-cornered tongue on a lid. If a flap resists, it's glued, so leave it."

@@ -6,7 +6,7 @@ import ../rules/traits
 import ./folding { Pose }
 import ./scene { Scene }
 
-// It's none for a sign that's moot, or that needs a diagram because it's in the board's thickness.
+// It's none for a sign that's moot, or that needs a diagram because a whole carton hardly shows it.
 pub fn example_of(sign: Sign) -> Scene? {
   match sign {
     :box | :no_peg_hole => Scene { style: :reverse_tuck }
@@ -33,9 +33,6 @@ pub fn example_of(sign: Sign) -> Scene? {
 
     :peg_hole => Scene { style: :hang_tab, marked: [:header, :header_lining] }
 
-    :opposite_walls => both_ends_open(:reverse_tuck, 2.6)
-    :same_wall => both_ends_open(:straight_tuck, 2.6)
-
     :creased_walls => Scene { style: :four_corner, turn: 62, marked: [:creased_wall] }
 
     :two_tucks => Scene {
@@ -61,8 +58,8 @@ pub fn example_of(sign: Sign) -> Scene? {
     }
     :folded_corners => Scene { style: :sleeve, turn: -48, tilt: 60, marked: [:seam_flap] }
 
-    :staggered_lids => both_ends_open(:reverse_tuck, 1.3)
-    :aligned_lids => both_ends_open(:straight_tuck, 1.3)
+    :staggered_lids => both_ends_open(:reverse_tuck)
+    :aligned_lids => both_ends_open(:straight_tuck)
 
     :full_flap => peeled(:full_seal, :full_inner)
     :short_flap => peeled(:economy_seal, :short_inner)
@@ -95,8 +92,8 @@ fn bottom_ajar(style: Style) -> Scene {
   Scene { style, pose: Pose { base: 2.5 }, turn: 212, tilt: -24, marked: [:lid, :tuck] }
 }
 
-fn both_ends_open(style: Style, moves: F64) -> Scene {
-  Scene { style, pose: Pose { base: moves, top: moves }, turn: 76, tilt: 6, marked: [:lid, :tuck] }
+fn both_ends_open(style: Style) -> Scene {
+  Scene { style, pose: Pose { base: 1.3, top: 1.3 }, turn: 76, tilt: 6, marked: [:lid, :tuck] }
 }
 
 fn looking_in(style: Style, marked: List<Flap>) -> Scene {
@@ -115,6 +112,6 @@ test "each drawing is of a style that has the sign" {
   sign = each(Sign.all)
   match example_of(sign) {
     some(scene) => expect traits.sign_of(sign.question, scene.style) == sign
-    none => expect sign.is_moot or sign.question == :end_edge
+    none => expect sign.is_moot or sign.question is :hinges | :end_edge
   }
 }

@@ -30,6 +30,8 @@ h2 { margin-top: 0.3rem; font-size: 1.75rem; line-height: 1.15; scroll-margin-to
   transition: border-color 0.15s, box-shadow 0.15s;
 }
 
+.choice :global(.hinges) { --drawing-height: 10rem }
+
 .question button[aria-current] { border-color: var(--red); box-shadow: 0 0 0 1px var(--red) }
 
 @media (hover: hover) {

@@ -5,3 +5,7 @@ svg { display: block; width: 100%; height: var(--drawing-height); stroke: var(--
 .wall { fill: #f6edd9 }
 .inner { fill: #e6a08b }
 .outer { fill: #dcc597 }
+
+.board { fill: none; stroke: var(--red); stroke-width: 6; stroke-linecap: round }
+.opposite { stroke: var(--blue) }
+.fold { fill: var(--leaf); stroke-width: 2.5 }

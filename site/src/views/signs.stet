@@ -8,6 +8,8 @@ pub view SignDrawing(sign: Sign) {
     <Carton scene={scene}/>
   } else if sign.is_moot {
     <NoSuchPart/>
+  } else if sign.question == :hinges {
+    <Hinges is_reversed={sign == :opposite_walls}/>
   } else {
     <EndEdge reach={if sign == :double_edge { 98 } else { 42 }}/>
   }
@@ -17,6 +19,21 @@ view NoSuchPart() {
   <svg class="missing" viewBox="0 0 120 100" aria-hidden="true">
     <circle cx="60" cy="50" r="24"/>
     <path d="M38 72L82 28"/>
+  </svg>
+}
+
+// The carton from its narrow side, with both ends ajar. Each end is one stroke with its own wall.
+view Hinges(is_reversed: Bool) {
+  <svg class="hinges" viewBox="0 0 120 132" aria-hidden="true">
+    <path class="wall" d="M16 28H104V104H16Z"/>
+    <path class="board" d="M16 104V28L86 5l5 15"/>
+    if is_reversed {
+      <path class="board opposite" d="M104 28V104L34 127l-5 -15"/>
+    } else {
+      <path class="board" d="M16 104L86 127l5 -15"/>
+    }
+    <circle class="fold" cx="16" cy="28" r="7"/>
+    <circle class="fold" cx={if is_reversed { 104 } else { 16 }} cy="104" r="7"/>
   </svg>
 }
 
