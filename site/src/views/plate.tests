@@ -133,3 +133,10 @@ test "a style that's ruled out by a part it lacks, or by a tear, shows that mark
   expect tab.texts(css(".marks li:has(.differs) > :first-child"))
     == ["Laid flat: Falls into four shaped flaps"]
 }
+
+test "a gable carrier that's named by its roof alone isn't given as certain" {
+  tab = open_tab("/")
+  tab.click("A peaked roof with a handle")
+  expect tab.texts(css(".verdict")) == ["Named in 1 question, with no need to tear."]
+  expect tab.texts(css(".plate h2 + .standing")) == ["Not yet confirmed: 7 field marks to check."]
+}
