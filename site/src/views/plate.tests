@@ -1,4 +1,5 @@
 import test_tabs { css, open_tab }
+import ../address { write_answers }
 import ../rules/key { next_question }
 import ../rules/lookalikes { how_to_tell }
 import ../rules/traits { sign_of }
@@ -139,4 +140,25 @@ test "a gable carrier that's named by its roof alone isn't given as certain" {
   tab.click("A peaked roof with a handle")
   expect tab.texts(css(".verdict")) == ["Named in 1 question, with no need to tear."]
   expect tab.texts(css(".plate h2 + .standing")) == ["Not yet confirmed: 7 field marks to check."]
+}
+
+test "a named style's plate counts the marks that she couldn't tell, whichever they are" (
+  sample: Style,
+  unclear: List<Question>,
+) {
+  set_time_limit(5m)
+  answers = Question.all.map(question => {
+    if unclear.has(question) { Answer.cant_tell(question) } else { :saw(sign_of(question, sample)) }
+  })
+
+  if key.candidates(answers) != [sample] { return }
+  tab = open_tab("/?answers={write_answers(answers)}")
+  left = Set.of(unclear).keys().count(it => it.stage != :torn and not sign_of(it, sample).is_moot)
+  expected: Text = match left {
+    0 => "Confirmed: every field mark matches."
+    1 => "Not yet confirmed: 1 field mark to check."
+    else => "Not yet confirmed: {left} field marks to check."
+  }
+
+  expect tab.texts(css(".standing")) == [expected]
 }
