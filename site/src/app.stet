@@ -41,6 +41,6 @@ view Browsing(style: Style) {
         }
       </p>
     </div>
-    <Plate key={style} style={style} answers={session.answers}/>
+    <Plate key={style} style={style} sample={session.sample}/>
   </div>
 }

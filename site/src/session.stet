@@ -3,11 +3,14 @@
 import router
 import ./address { read_answers, write_answers }
 import ./rules/cards { card_at }
+import ./rules/checks { Sample }
 import ./rules/key { Answer }
 import ./rules/questions { Question }
 import ./rules/styles { Style }
 
-live notebook = read_answers(router.query("answers") else "")
+pub live sample = Sample(read_answers(router.query("answers") else ""))
+
+live notebook = @sample.notebook
 
 pub live answers = @notebook.answers
 pub live candidates = key.candidates(@answers)

@@ -23,6 +23,13 @@ pub fn marks_of(style: Style, answers: [Answer]) -> List<Mark> {
     mark.finding != :unchecked or mark.sign.question.stage != :torn
   }
 
+  // None of its harmless marks is left out.
+  claim every question: Question {
+    if question.stage != :torn and not sign_of(question, style).is_moot {
+      result.has(mark_for(sign_of(question, style), answers))
+    }
+  }
+
   prove every question: Question { sign_of(question, style).question == question }
 
   Question.all

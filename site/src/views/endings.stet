@@ -26,7 +26,7 @@ pub view Named(style: Style) {
       <button class="small end" on.click={Window.print()}>"Print this plate"</button>
       <a class="button small" href={session.key_link([])}>"Name another"</a>
     </div>
-    <Plate key={style} style={style} answers={session.answers}/>
+    <Plate key={style} style={style} sample={session.sample}/>
     <FieldNotes/>
   </div>
 }

@@ -1,3 +1,7 @@
+.standing { justify-self: center; margin-block: 0.3rem; padding: 0.2rem 0.9rem; border: 1px dashed; text-wrap: balance }
+.closest { border-style: solid; color: var(--red); font-weight: 700 }
+.confirmed { border-style: solid; color: var(--green) }
+
 .figures {
   --drawing-height: min(21rem, 72vw);
   display: grid;

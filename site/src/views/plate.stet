@@ -1,5 +1,6 @@
 // A style's page in the field guide.
 import ../guide { entry_for }
+import ../rules/checks { Sample, Standing }
 import ../rules/key { Answer }
 import ../rules/marks { marks_of }
 import ../rules/styles { Style }
@@ -7,13 +8,17 @@ import ./lettered { LetteredPattern }
 import ./lookalike { Lookalike }
 import ./model { Model }
 
-pub view Plate(style: Style, answers: [Answer]) {
+pub view Plate(style: Style, sample: Sample) {
+  live standing = sample.standing(style)
+
+  answers = sample.notebook.answers
   entry = entry_for(style)
 
   <article class="plate leaf">
     <header>
       <p class="rubric">"Plate {entry.numeral}"</p>
       <h2 key={answers} tabindex="-1" autofocus>{style.title}</h2>
+      if @standing is some(standing) { <StandingLine standing={standing}/> }
       <p class="aside"><span lang="la">{entry.latin}</span>". Also called {entry.also_called}."</p>
     </header>
     <div class="figures">
@@ -30,6 +35,26 @@ pub view Plate(style: Style, answers: [Answer]) {
     </div>
     <Lookalike style={style}/>
   </article>
+}
+
+view StandingLine(standing: Standing) {
+  <p
+    class="standing"
+    role="status"
+    class.closest={standing is :closest(_)}
+    class.confirmed={standing == :confirmed}
+  >
+    match standing {
+      :closest(differing) => {
+        topics = differing.map(question => copy question.topic).join(", ")
+        "Closest style only. Your sample differs in: {topics}."
+      }
+      :unconfirmed(
+        left
+      ) => "Not yet confirmed: {left.with_noun("field mark", "field marks")} to check."
+      :confirmed => "Confirmed: every field mark matches."
+    }
+  </p>
 }
 
 // The key works by elimination, so the marks that it never asked about are a check on its answer.

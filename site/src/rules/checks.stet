@@ -1,0 +1,100 @@
+// Checking the name against the sample. The key works by elimination, so the field marks that she
+// hasn't seen may still show that her carton isn't the style that's left.
+import ./key { Answer, is_candidate }
+import ./marks { Mark, marks_of }
+import ./notebook { Notebook }
+import ./questions { Question, Sign }
+import ./styles { Style }
+import ./traits { sign_of }
+
+pub table Check | label: Str {
+  matches       | "Matches"
+  differs       | "Differs"
+}
+
+// All that she has said of one carton. The key is only ever given the notebook.
+pub type Sample { pub readonly notebook: Notebook, pub readonly checks: Map<Sign, Check> }
+  claim every sign, _ in @checks { is_checkable(@notebook.answers, sign) }
+
+pub type Standing = closest(differing: List<Question>) | unconfirmed(left: Int) | confirmed
+
+pub fn Sample.new(notebook: Notebook) -> Sample {
+  claim result.notebook == notebook and result.checks.is_empty()
+
+  Sample { notebook, checks: Map() }
+}
+
+fn is_named(answers: [Answer], style: Style) -> Bool {
+  claim result == every other: Style { is_candidate(answers, other) == (other == style) }
+
+  Style.all.all(other => is_candidate(answers, other) == (other == style))
+}
+
+fn is_unseen_mark(answers: [Answer], sign: Sign) -> Bool {
+  sign.question.stage != :torn and not sign.is_moot and not answers.has(:saw(sign))
+}
+
+// Whether this is a field mark of the named style that she hasn't seen.
+fn is_checkable(answers: [Answer], sign: Sign) -> Bool {
+  is_unseen_mark(answers, sign)
+    and Style.all.any(style => sign_of(sign.question, style) == sign and is_named(answers, style))
+}
+
+// Makes or switches a check, or clears it. Does nothing if the mark can't be checked.
+pub fn Sample.set_check(edit self, sign: Sign, check: Check?) {
+  claim @checks.get(sign) == if is_checkable(@notebook.answers, sign) { check } else { none }
+  claim every other: Sign {
+    other == sign or @checks.get(other) == (old @checks).get(other)
+  }
+
+  // No check changes an answer, or takes a tear.
+  claim @notebook == old @notebook
+  claim every checked, _ in @checks { checked.question.stage != :torn }
+
+  if not is_checkable(@notebook.answers, sign) { return }
+  if check is some(made) { @checks[sign] = made } else { _ = @checks.swap_remove(sign) }
+}
+
+// How far the sample bears out this style. It's none unless the answers name the style.
+pub fn Sample.standing(self, style: Style) -> Standing? {
+  claim (result is not none) == is_named(@notebook.answers, style)
+
+  // Any style is confirmed exactly when she has seen or matched every one of its marks.
+  claim (result == :confirmed) == every question: Question {
+    question.stage == :torn
+      or sign_of(question, style).is_moot
+      or @notebook.answers.has(:saw(sign_of(question, style)))
+      or @checks.get(sign_of(question, style)) == :matches
+  }
+
+  // While she says that a mark differs, the named style is only the closest, and for that reason.
+  claim every sign, check in @checks {
+    if check == :differs and is_named(@notebook.answers, style) {
+      result is some(:closest(differing)) and differing.has(sign.question)
+    }
+  }
+
+  claim if result is some(:closest(differing)) {
+    not differing.is_empty()
+      and every question in differing { @checks.get(sign_of(question, style)) == :differs }
+  }
+
+  prove every question: Question { sign_of(question, style).question == question }
+
+  if not is_named(@notebook.answers, style) { return none }
+  differing = Question.all.filter(question => @checks.get(sign_of(question, style)) == :differs)
+  if not differing.is_empty() { return :closest(differing) }
+  left = Question.all.count(question => @is_left_to_check(sign_of(question, style)))
+  if left > 0 { :unconfirmed(left) } else { :confirmed }
+}
+
+fn Sample.is_left_to_check(self, sign: Sign) -> Bool {
+  is_unseen_mark(@notebook.answers, sign) and not @checks.has(sign)
+}
+
+// The named style's plate gives its unchecked marks the choices, so none is dead or missing.
+pub proof fn the_unchecked_marks_are_checkable(answers: [Answer], style: Style, sign: Sign) {
+  require is_named(answers, style)
+  claim marks_of(style, answers).has(Mark { sign, finding: :unchecked })
+    == is_checkable(answers, sign)
+}
