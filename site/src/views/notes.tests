@@ -151,3 +151,11 @@ test "it does the same for a tie and for a plate, whether or not the change had 
   tab.press_in("Undo", "enter")
   expect tab.is_focused(css("h2", text: heading))
 }
+
+test "the report of a change isn't printed with the plate" {
+  set_time_limit(120s)
+  tab = open_tab("/?answers=peaked&was=band")
+  expect tab.is_visible("Undo")
+  tab.set_printing(true)
+  expect not tab.is_visible("Undo")
+}
