@@ -152,10 +152,11 @@ test "it does the same for a tie and for a plate, whether or not the change had 
   expect tab.is_focused(css("h2", text: heading))
 }
 
-test "the report of a change isn't printed with the plate" {
+test "the report of a change isn't printed, and nor is anything else that's for the screen" {
   set_time_limit(120s)
   tab = open_tab("/?answers=peaked&was=band")
   expect tab.is_visible("Undo")
   tab.set_printing(true)
+  expect tab.texts(css(".screen-only")) == []
   expect not tab.is_visible("Undo")
 }
