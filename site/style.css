@@ -89,5 +89,6 @@ button:not(.plain):hover, .button:hover { background: var(--leaf) }
 
 @media print {
   body, .leaf { box-shadow: none }
-  .masthead, .screen-only { display: none }
+  /* A view's own `display` would otherwise outrank this. */
+  .masthead, .screen-only { display: none !important }
 }
