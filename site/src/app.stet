@@ -32,7 +32,7 @@ view Page() {
 view Browsing(style: Style) {
   <div class="single">
     <div class="row screen-only">
-      <a href={session.key_link(session.answers)}>"← Back to your sample"</a>
+      <a href={session.key_link(session.sample)}>"← Back to your sample"</a>
       <p class="aside end">
         if session.candidates.has(style) {
           "Your sample could be this one."

@@ -1,14 +1,14 @@
 // The page's state. It's kept in the address, so that a reload loses nothing, Back takes back a
 // step, and each tab can have a sample of its own.
 import router
-import ./address { read_answers, write_answers }
+import ./address { read_answers, read_sample, write_answers, write_checks }
 import ./rules/cards { card_at }
-import ./rules/checks { Sample }
+import ./rules/checks { Check, Sample }
 import ./rules/key { Answer }
-import ./rules/questions { Question }
+import ./rules/questions { Question, Sign }
 import ./rules/styles { Style }
 
-pub live sample = Sample(read_answers(router.query("answers") else ""))
+pub live sample = read_sample(router.query("answers") else "", router.query("checks") else "")
 
 live notebook = @sample.notebook
 
@@ -28,32 +28,43 @@ pub live browsing = Style.from_name(router.query("plate") else "")
 
 fn position_named(name: Str) -> Size? { @notebook.position_of(try Question.from_name(name)) }
 
-fn answers_before(text: Str) -> List<Answer>? {
+fn answers_before(text: Str) -> Sample? {
   before = read_answers(text)
-  if @notebook.is_change_of(before) { before.answers } else { none }
+  if @notebook.is_change_of(before) { Sample(before) } else { none }
 }
 
-pub fn key_link(given: [Answer]) -> Href { "?answers={write_answers(given)}" }
+pub const new_sample_link: Href = "?answers="
 
-pub fn change_link(asked: Question) -> Href {
-  "?answers={write_answers(@answers)}&change={asked.name}"
+pub fn key_link(shown: Sample) -> Href {
+  link: Href = "?answers={write_answers(shown.notebook.answers)}"
+  if shown.checks.is_empty() { link } else { "{link}&checks={write_checks(shown)}" }
 }
 
-pub fn plate_link(style: Style) -> Href { "?answers={write_answers(@answers)}&plate={style.name}" }
+pub fn change_link(asked: Question) -> Href { "{key_link(@sample)}&change={asked.name}" }
+
+pub fn plate_link(style: Style) -> Href { "{key_link(@sample)}&plate={style.name}" }
 
 pub fn give(answer: Answer) {
   var next = copy @notebook
   next.add(answer)
-  router.push(key_link(next.answers))
+  router.push(key_link(Sample(next)))
 }
 
 pub fn change(answer: Answer) {
   position = @changing else return
   next = @notebook.changed(position, answer) else return
   if next.answers == @answers {
-    router.replace(key_link(@answers))
+    router.replace(key_link(@sample))
   } else {
     router.replace("?answers={write_answers(next.answers)}&was={write_answers(@answers)}")
     Window.scroll("html", 0, 0)  // The report of what was dropped is at the top.
   }
+}
+
+pub fn set_check(sign: Sign, check: Check?) {
+  var next = copy @sample
+  next.set_check(sign, check)
+  if next == @sample { return }
+  link = key_link(next)
+  router.step(if @browsing is some(style) { "{link}&plate={style.name}" } else { link })
 }

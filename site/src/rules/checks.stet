@@ -52,7 +52,7 @@ pub fn Sample.set_check(edit self, sign: Sign, check: Check?) {
   claim every checked, _ in @checks { checked.question.stage != :torn }
 
   if not is_checkable(@notebook.answers, sign) { return }
-  if check is some(made) { @checks[sign] = made } else { _ = @checks.swap_remove(sign) }
+  if check is some(made) { @checks[sign] = made } else { @checks.swap_remove(sign) }
 }
 
 // How far the sample bears out this style. It's none unless the answers name the style.

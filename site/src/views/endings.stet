@@ -24,7 +24,7 @@ pub view Named(style: Style) {
         }
       </p>
       <button class="small end" on.click={Window.print()}>"Print this plate"</button>
-      <a class="button small" href={session.key_link([])}>"Name another"</a>
+      <a class="button small" href={session.new_sample_link}>"Name another"</a>
     </div>
     <Plate key={style} style={style} sample={session.sample}/>
     <FieldNotes/>

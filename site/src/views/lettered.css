@@ -1,5 +1,7 @@
 figure { display: grid; align-content: start; gap: 0.6rem }
 
+.caution { padding: 0.3rem 0.9rem; border: 1px dashed; background: #96341c10; color: var(--red); font-weight: 700; text-align: center }
+
 text {
   fill: var(--red);
   stroke: var(--board);

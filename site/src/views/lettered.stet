@@ -4,10 +4,13 @@ import ../pattern/sketch { sketch_of }
 import ../rules/styles { Style }
 import ./flat { FlatPattern, Legend }
 
-pub view LetteredPattern(style: Style) {
+pub view LetteredPattern(style: Style, has_warning: Bool) {
   live parts = labels_for(style)
 
   <figure class="pattern">
+    if has_warning {
+      <p class="caution">"Don't copy this pattern as it stands."</p>
+    }
     <FlatPattern sketch={sketch_of([style])} label="{style.title}, laid flat">
       for part in @parts key part.letter {
         for index, place in part.places key index {

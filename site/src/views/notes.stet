@@ -8,7 +8,7 @@ pub view FieldNotes() {
   <section class="notes screen-only">
     <header class="ruled">
       <h3 class="rubric">"Your field notes"</h3>
-      <a href={session.key_link([])}>"Start a new sample"</a>
+      <a href={session.new_sample_link}>"Start a new sample"</a>
     </header>
     <ol>
       for position, answer in session.answers key answer.question() {
@@ -26,7 +26,8 @@ pub view FieldNotes() {
 // Says what a change did to the other answers, so that none of them vanishes unseen.
 pub view ChangeReport() {
   before = session.before_change else return
-  dropped = before.filter(answer => not was_asked(session.answers, answer.question()))
+  dropped =
+    before.notebook.answers.filter(answer => not was_asked(session.answers, answer.question()))
 
   <div class="report screen-only" role="status">
     <p>

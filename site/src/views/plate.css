@@ -13,12 +13,6 @@
 .description::first-letter { float: left; padding: 0.05em 0.08em 0 0; font-size: 3.1em; line-height: 0.8; color: var(--red) }
 b { font-variant: small-caps; letter-spacing: 0.03em }
 
-ul { margin: 0 0 0.4rem; padding: 0 }
-li { display: flex; justify-content: space-between; gap: 1rem; margin: 0; padding: 0.12rem 0; border-bottom: 1px dotted var(--rule); font-size: 0.95rem }
-.check { white-space: nowrap }
-.seen { color: var(--green) }
-.differs { color: var(--red) }
-
 @media screen and (max-width: 44rem) {
   .figures { grid-template-columns: minmax(0, 1fr) }
 }

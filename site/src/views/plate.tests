@@ -1,6 +1,6 @@
 import test_tabs { css, open_tab }
 import ../address { write_answers }
-import ../rules/key { next_question }
+import ../rules/key { Answer, next_question }
 import ../rules/lookalikes { how_to_tell }
 import ../rules/traits { sign_of }
 import ../rules/questions { Question }

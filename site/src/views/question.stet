@@ -48,7 +48,7 @@ pub view QuestionCard(card: Card, on.answer: Answer) {
       </button>
       <span class="aside">"Better than a guess: it rules nothing out."</span>
       if given is not none {
-        <a class="end" href={session.key_link(session.answers)}>"Keep my answer"</a>
+        <a class="end" href={session.key_link(session.sample)}>"Keep my answer"</a>
       }
     </div>
     if earlier.any(answer => answer is :saw(_)) {

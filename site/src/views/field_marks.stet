@@ -1,0 +1,51 @@
+// A plate's field marks, each with what she has said of it.
+import ../rules/checks { Check, Sample }
+import ../rules/marks { marks_of }
+import ../rules/questions { Sign }
+import ../rules/styles { Style }
+import ../session
+
+pub view FieldMarks(style: Style, sample: Sample, is_named: Bool) {
+  <section class="marks">
+    <div class="ruled">
+      <h3 class="rubric">"Field marks"</h3>
+      <span class="rubric">"Your sample"</span>
+    </div>
+    <ul>
+      for mark in marks_of(style, sample.notebook.answers) key mark.sign {
+        made = sample.checks.get(mark.sign)
+        <li>
+          <span><span class="aside">"{mark.sign.question.topic}: "</span>{mark.sign.label}</span>
+          match (mark.finding, made) {
+            (:seen, _) => <span class="check seen">"✓ seen"</span>
+            (:differs, _) | (_, some(:differs)) => <span class="check differs">"✗ differs"</span>
+            (_, some(:matches)) => <span class="check seen">"✓ matches"</span>
+            (_, none) => <span class="check aside">"unchecked"</span>
+          }
+          if is_named and mark.finding == :unchecked { <Checker sign={mark.sign} made={made}/> }
+        </li>
+      }
+    </ul>
+    <p class="aside footnote">
+      if is_named {
+        "If a mark differs, your sample is another style, or a variant that this key doesn't know."
+      } else {
+        "Try the unchecked marks too. If one is wrong, your sample is another style, or a variant that this key doesn't know."
+      }
+    </p>
+  </section>
+}
+
+view Checker(sign: Sign, made: Check?) {
+  // The tabindex keeps the focus here when Clear is removed.
+  <div class="checker screen-only" role="group" aria-label={sign.question.topic} tabindex="-1">
+    for check in Check.all {
+      <button class="small" aria-pressed={made == check} on.click={session.set_check(sign, check)}>
+        {check.label}
+      </button>
+    }
+    if made is not none {
+      <button class="small clear" on.click={session.set_check(sign, none)}>"Clear"</button>
+    }
+  </div>
+}

@@ -1,0 +1,128 @@
+import test_tabs { BrowserTab, css, open_tab }
+
+with test_tabs
+
+const gable_topics = ["Body", "Underside", "Header", "Walls", "Tucks", "Floor", "Corners"]
+const confirmed = "Confirmed: every field mark matches."
+const warning = "Don't copy this pattern as it stands."
+
+fn button(topic: Str, label: Str) -> Text { css("[aria-label='{topic}'] button", text: label) }
+
+fn line(tab: BrowserTab) -> Text { tab.texts(css(".standing")).join(" | ") }
+
+fn left_to_check(tab: BrowserTab) -> Text {
+  tab.texts(css(".marks li:has(.check.aside):has(.checker) > :first-child > .aside")).join(" ")
+}
+
+test "a gable carrier is confirmed by its seventh match, and Back takes one back" {
+  tab = open_tab("/?answers=peaked")
+  expect left_to_check(tab) == "Body: Underside: Header: Walls: Tucks: Floor: Corners:"
+  uses_keyboard = each(false, true)
+  for topic in gable_topics {
+    if topic == "Corners" {
+      expect line(tab) == "Not yet confirmed: 1 field mark to check."
+    }
+
+    target = button(topic, "Matches")
+    if uses_keyboard { tab.press_in(target, "enter") } else { tab.click(target) }
+    expect tab.is_focused(target)
+    expect tab.texts(css(".reply")) == ["A peaked roof with a handle"]
+    expect tab.texts(css(".verdict")) == ["Named in 1 question, with no need to tear."]
+  }
+
+  expect line(tab) == confirmed and not tab.is_visible(warning)
+  tab.back()
+  expect line(tab) == "Not yet confirmed: 1 field mark to check."
+  expect left_to_check(tab) == "Corners:"
+}
+
+test "marks that differ are named in the plate's order, until she switches or clears them" {
+  set_time_limit(120s)
+  tab = open_tab("/?answers=peaked")
+  tab.click(button("Floor", "Differs"))
+  tab.click(button("Header", "Differs"))
+  match each(0..3) {
+    0 => tab.reload()
+    1 => {
+      tab.click("Snap-lock bottom")
+      expect tab.count(css(".standing, .caution, .checker, .marks .seen")) == 0
+      tab.click("← Back to your sample")
+    }
+    else => {
+      tab.click("Change Shape")
+      tab.click(each("Keep my answer", "A peaked roof with a handle"))
+    }
+  }
+
+  expect line(tab) == "Closest style only. Your sample differs in: Header, Floor."
+  expect tab.texts(css(".pattern .caution")) == [warning]
+  tab.click(button("Header", "Matches"))
+  tab.click(button("Floor", "Clear"))
+  expect line(tab) == "Not yet confirmed: 6 field marks to check." and not tab.is_visible(warning)
+  expect tab.texts(css("[aria-pressed=true]")) == ["Matches"]
+  expect tab.is_focused(css("[aria-label=Floor]"))
+}
+
+test "the line, the warning and her checks are printed, and the buttons aren't" {
+  set_time_limit(120s)
+  plate = each("", "&plate=gable")
+  tab = open_tab(
+    "/?answers=peaked&checks=side_seam-matches.tongued_floor-differs.no_peg_hole-differs{plate}"
+  )
+  tab.set_printing(true)
+  expect line(tab) == "Closest style only. Your sample differs in: Header, Floor."
+  expect tab.is_visible(warning) and tab.texts(css(".marks button")) == []
+  expect tab.texts(css(".check")).join(", ")
+    == "✓ seen, ✓ matches, unchecked, ✗ differs, unchecked, unchecked, ✗ differs, unchecked"
+}
+
+test "the named style's plate has her checks when she comes to it from another, or a miniature" {
+  tab = open_tab("/?answers=creased_floor&checks=no_peg_hole-differs")
+  tab.click(each("Snap-lock bottom", "Change Floor"))
+  tab.click("Crash-lock bottom")
+  expect line(tab) == "Closest style only. Your sample differs in: Header."
+  tab.click(button("Walls", "Differs"))
+  expect line(tab) == "Closest style only. Your sample differs in: Header, Walls."
+  expect tab.is_visible(warning) and tab.is_visible("← Back to your sample")
+}
+
+test "a style that's only one of those left has no line and no choices" {
+  tab = open_tab("/?answers=box.locked_under&checks=no_peg_hole-differs&plate=crash_lock")
+  expect tab.is_visible("Plate V")
+    and tab.count(css(".standing, .caution, .checker, .differs")) == 0
+}
+
+test "the same choice again isn't another step" {
+  tab = open_tab("/?answers=peaked")
+  for _ in 0..2 { tab.click(button("Body", "Matches")) }
+  expect line(tab) == "Not yet confirmed: 6 field marks to check."
+  tab.back()
+  expect line(tab) == "Not yet confirmed: 7 field marks to check."
+}
+
+test "a new sample has no checks" {
+  tab = open_tab("/?answers=peaked&checks=tongued_floor-differs")
+  tab.click(each("Name another", "Start a new sample"))
+  tab.click("A peaked roof with a handle")
+  expect line(tab) == "Not yet confirmed: 7 field marks to check."
+}
+
+test "a link can't check a mark that's seen, missing, another style's, under glue or made up" {
+  word = each("peaked", "no_flat_top", "creased_floor", "falls_apart", "hat", "")
+  tab = open_tab(
+    "/?answers=peaked&checks={word}-differs..side_seam-hat.no_tucks.plain_walls-matches"
+  )
+  expect line(tab) == "Not yet confirmed: 6 field marks to check."
+}
+
+test "a confirmed link that's cut short anywhere among its checks isn't confirmed" {
+  set_time_limit(5m)
+  tab = open_tab("/?answers=peaked")
+  for topic in gable_topics { tab.click(button(topic, "Matches")) }
+  link = tab.address()
+  for size in "/?answers=peaked".size..=link.size {
+    tab.visit(link[..size])
+    expect tab.texts(css("h2")) == ["Gable carrier"]
+    expect line(tab).starts_with(if size == link.size { confirmed } else { "Not yet confirmed" })
+  }
+}
