@@ -1,7 +1,7 @@
 // The page's state. It's kept in the address, so that a reload loses nothing, Back takes back a
 // step, and each tab can have a sample of its own.
 import router
-import ./address { read_answers, read_sample, write_answers, write_checks }
+import ./address { read_sample, write_answers, write_checks }
 import ./rules/cards { card_at }
 import ./rules/checks { Check, Sample }
 import ./rules/key { Answer }
@@ -20,17 +20,18 @@ pub live changing = position_named(router.query("change") else "")
 
 pub live card = card_at(@notebook, @changing else @answers.size)
 
-// Straight after a change, these are the answers as they were.
-pub live before_change = answers_before(router.query("was") else "")
+// Straight after a change, this is the sample as it was.
+pub live before_change =
+  sample_before(router.query("was") else "", router.query("was_checks") else "")
 
 // A plate that has been opened to look at, whatever the answers say.
 pub live browsing = Style.from_name(router.query("plate") else "")
 
 fn position_named(name: Str) -> Size? { @notebook.position_of(try Question.from_name(name)) }
 
-fn answers_before(text: Str) -> Sample? {
-  before = read_answers(text)
-  if @notebook.is_change_of(before) { Sample(before) } else { none }
+fn sample_before(answered: Str, checked: Str) -> Sample? {
+  before = read_sample(answered, checked)
+  if @sample.is_change_of(before) { before } else { none }
 }
 
 pub const new_sample_link: Href = "?answers="
@@ -56,7 +57,10 @@ pub fn change(answer: Answer) {
   if next.answers == @answers {
     router.replace(key_link(@sample))
   } else {
-    router.replace("?answers={write_answers(next.answers)}&was={write_answers(@answers)}")
+    link: Href = "{key_link(@sample.with_answers(next))}&was={write_answers(@answers)}"
+    router.replace(
+      if @sample.checks.is_empty() { link } else { "{link}&was_checks={write_checks(@sample)}" }
+    )
     Window.scroll("html", 0, 0)  // The report of what was dropped is at the top.
   }
 }

@@ -55,6 +55,44 @@ pub fn Sample.set_check(edit self, sign: Sign, check: Check?) {
   if check is some(made) { @checks[sign] = made } else { @checks.swap_remove(sign) }
 }
 
+// The sample once its answers have changed to these, with the checks that last.
+pub fn Sample.with_answers(self, after: Notebook) -> Sample {
+  spec is_same_name = any style: Style {
+    is_named(@notebook.answers, style) and is_named(after.answers, style)
+  }
+
+  claim result.notebook == after
+
+  // A check lasts if the same style is named, unless its mark's own question has a clear answer.
+  claim every sign: Sign {
+    result.checks.get(sign)
+      == if is_same_name and not has_clear_answer(after.answers, sign.question) {
+        @checks.get(sign)
+      } else {
+        none
+      }
+  }
+
+  if not Style.all.any(
+    style => is_named(@notebook.answers, style) and is_named(after.answers, style)
+  ) {
+    return Sample(after)
+  }
+
+  var kept = copy @checks
+  kept.retain((sign, _) => not after.answers.has(:saw(sign)))
+  Sample { notebook: after, checks: kept }
+}
+
+spec fn has_clear_answer(answers: [Answer], question: Question) -> Bool {
+  any answer in answers { answer is :saw(sign) and sign.question == question }
+}
+
+// Whether these are the answers and checks that are left by changing one of `before`'s answers.
+pub fn Sample.is_change_of(self, before: Sample) -> Bool {
+  @notebook.is_change_of(before.notebook) and before.with_answers(@notebook) == self
+}
+
 // How far the sample bears out this style. It's none unless the answers name the style.
 pub fn Sample.standing(self, style: Style) -> Standing? {
   claim (result is not none) == is_named(@notebook.answers, style)

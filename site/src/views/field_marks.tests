@@ -1,4 +1,4 @@
-import test_tabs { BrowserTab, css, open_tab }
+import test_tabs { BrowserTab, css, in_row, open_tab }
 
 with test_tabs
 
@@ -125,4 +125,56 @@ test "a confirmed link that's cut short anywhere among its checks isn't confirme
     expect tab.texts(css("h2")) == ["Gable carrier"]
     expect line(tab).starts_with(if size == link.size { confirmed } else { "Not yet confirmed" })
   }
+}
+
+const locked_box = "/?answers=box.side_seam.tucked_top.locked_under"
+
+test "checks last through a change that leaves the same style named" {
+  tab = open_tab("{locked_box}.creased_floor")
+  expect left_to_check(tab) == "Header: Walls: Tucks: Corners:"
+  for target in [button("Walls", "Matches"), "Change Body", "Can't tell"] { tab.click(target) }
+  expect tab.texts(css("h2")) == ["Crash-lock bottom"]
+  expect tab.texts(css("[aria-label=Walls] [aria-pressed=true]")) == ["Matches"]
+  expect line(tab) == "Not yet confirmed: 4 field marks to check."
+  expect left_to_check(tab) == "Body: Header: Tucks: Corners:"
+  expect tab.texts(css(".report p")) == ["Changed. No other answer was lost."]
+}
+
+test "a change to another style drops the checks, says so, and can be undone" {
+  tab = open_tab("{locked_box}.creased_floor")
+  for target in [button("Header", "Differs"), "Change Floor", "Loose flaps, locked by a tongue"] {
+    tab.click(target)
+  }
+
+  if each(false, true) { tab.reload() }
+  expect tab.texts(css("h2")) == ["Snap-lock bottom"]
+  expect line(tab) == "Not yet confirmed: 4 field marks to check."
+  expect tab.texts(css(".dropped-checks > *")) == ["This check was dropped:", "Header: Differs"]
+  tab.click("Undo")
+  expect tab.texts(css("h2")) == ["Crash-lock bottom"]
+  expect line(tab) == "Closest style only. Your sample differs in: Header."
+}
+
+test "a clear answer replaces its own mark's check, and no other" {
+  tab = open_tab("{locked_box}.cant_tell-floor.stays_paired")
+  expect left_to_check(tab) == "Header: Walls: Tucks: Floor: Corners:"
+  tab.click(button("Floor", "Differs"))
+  tab.click(button("Walls", "Matches"))
+  tab.click("Change Floor")
+  tab.click("Glued flaps with two slanting creases")
+  expect tab.is_visible(
+    in_row("Floor: Glued flaps with two slanting creases", css(".check", text: "✓ seen"))
+  )
+  expect tab.texts(css(".report del")) == ["Floor: Differs"]
+  expect tab.texts(css("[aria-label=Walls] [aria-pressed=true]")) == ["Matches"]
+  expect line(tab) == "Not yet confirmed: 3 field marks to check."
+  expect left_to_check(tab) == "Header: Tucks: Corners:"
+}
+
+test "a link that has lost its earlier checks offers no Undo, which would lose the present ones" {
+  link = "/?answers=cant_tell-shape.creased_floor&checks=one_tuck-differs&was=box.creased_floor"
+  tab = open_tab("{link}&was_checks=one_tuck-differs")
+  expect tab.is_visible("Undo")
+  tab.visit("{link}&was_checks=one_tuck-diff")
+  expect not tab.is_visible("Undo") and tab.is_visible(warning)
 }

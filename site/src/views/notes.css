@@ -24,5 +24,6 @@ li {
   background: var(--leaf);
 }
 
+.dropped-checks { display: flex; flex-wrap: wrap; gap: inherit }
 .report del { background: none; color: var(--faded); text-decoration: line-through var(--red) }
 .report a { margin-inline-start: auto }

@@ -1,5 +1,6 @@
 // The answers so far, each of which can be changed.
 import ../rules/key { Answer, was_asked }
+import ../rules/questions { Sign }
 import ../session
 
 pub view FieldNotes() {
@@ -23,11 +24,13 @@ pub view FieldNotes() {
   </section>
 }
 
-// Says what a change did to the other answers, so that none of them vanishes unseen.
+// Says what a change did to the other answers and the checks, so that none of them vanishes unseen.
 pub view ChangeReport() {
   before = session.before_change else return
   dropped =
     before.notebook.answers.filter(answer => not was_asked(session.answers, answer.question()))
+  dropped_checks =
+    Sign.all.filter(sign => before.checks.has(sign) and not session.sample.checks.has(sign))
 
   <div class="report screen-only" role="status">
     <p>
@@ -39,6 +42,20 @@ pub view ChangeReport() {
     </p>
     for answer in dropped key answer.question() {
       <del>"{answer.question().topic}: {wording(answer)}"</del>
+    }
+    if not dropped_checks.is_empty() {
+      <div class="dropped-checks">
+        <p>
+          if dropped_checks.size == 1 {
+            "This check was dropped:"
+          } else {
+            "These checks were dropped:"
+          }
+        </p>
+        for sign in dropped_checks {
+          <del>"{sign.question.topic}: {before.checks[sign].label}"</del>
+        }
+      </div>
     }
     <a href={session.key_link(before)}>"Undo"</a>
   </div>
