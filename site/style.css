@@ -19,6 +19,7 @@
   --background: var(--paper);
   --foreground: var(--ink);
   --card: var(--leaf);
+  --popover: var(--leaf);
   --border: var(--rule);
   --radius: 2px;
   --font-size: 17px;

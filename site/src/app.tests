@@ -72,6 +72,8 @@ test "each kind of screen fits a small phone" {
     "/?answers=cant_tell-shape.cant_tell-body.cant_tell-top",
     "/?answers=glued_top.cant_tell-end_edge.cant_tell-inner_flap",
     "/?answers=creased_floor&was=bare_floor.raised_walls.hooded_top",
+    "/?answers=peaked&checks=side_seam-matches.tongued_floor-differs",
+    "/?answers=band&was=peaked&was_checks=side_seam-matches.tongued_floor-differs",
   ] {
     tab.visit(address)
     expect not tab.overflows_horizontally(css("html"))

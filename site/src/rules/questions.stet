@@ -46,6 +46,13 @@ pub table instruction(question: Question) -> Str {
   :laid_flat  => "Work a blunt knife down the glued side seam, and spread the walls out as far as they will go."
 }
 
+// How to look for a field mark. A sealed carton's corners can't be seen from inside without damage.
+pub fn how_to_look(sign: Sign) -> Text {
+  usual = instruction(sign.question)
+  if sign != :folded_corners { return usual }
+  "{usual} If it's glued shut, leave it, and look from the outside."
+}
+
 // Something that can be seen on a sample. Where `is_moot`, the sample lacks the part that the
 // question is about. With those, every style has an answer to every question, so that a question
 // never has to wait on another that may have got "can't tell".

@@ -1,9 +1,11 @@
 // A plate's field marks, each with what she has said of it.
+import widgets/menus
 import ../rules/checks { Check, Sample }
 import ../rules/marks { marks_of }
-import ../rules/questions { Sign }
+import ../rules/questions { Sign, how_to_look }
 import ../rules/styles { Style }
 import ../session
+import ./signs { SignDrawing }
 
 pub view FieldMarks(style: Style, sample: Sample, is_named: Bool) {
   <section class="marks">
@@ -47,5 +49,17 @@ view Checker(sign: Sign, made: Check?) {
     if made is not none {
       <button class="small clear" on.click={session.set_check(sign, none)}>"Clear"</button>
     }
+    <HowToLook sign={sign}/>
   </div>
+}
+
+view HowToLook(sign: Sign) {
+  <menus.Popover class="small how" popup_label="How to look: {sign.question.topic}">
+    view label() { "How to look" }
+    <div class="help">
+      <figure><SignDrawing sign={sign}/><figcaption>{sign.label}</figcaption></figure>
+      <p>{how_to_look(sign)}</p>
+      <p class="aside footnote">"The mark may be drawn on another style."</p>
+    </div>
+  </menus.Popover>
 }

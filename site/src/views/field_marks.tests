@@ -1,4 +1,6 @@
 import test_tabs { BrowserTab, css, in_row, open_tab }
+import ../rules/questions { Question, instruction }
+import ../rules/traits { sign_of }
 
 with test_tabs
 
@@ -69,9 +71,10 @@ test "the line, the warning and her checks are printed, and the buttons aren't" 
   tab = open_tab(
     "/?answers=peaked&checks=side_seam-matches.tongued_floor-differs.no_peg_hole-differs{plate}"
   )
+  if each(false, true) { tab.click(button("Floor", "How to look")) }
   tab.set_printing(true)
   expect line(tab) == "Closest style only. Your sample differs in: Header, Floor."
-  expect tab.is_visible(warning) and tab.texts(css(".marks button")) == []
+  expect tab.is_visible(warning) and tab.texts(css(".marks button, .help")) == []
   expect tab.texts(css(".check")).join(", ")
     == "✓ seen, ✓ matches, unchecked, ✗ differs, unchecked, unchecked, ✗ differs, unchecked"
 }
@@ -177,4 +180,31 @@ test "a link that has lost its earlier checks offers no Undo, which would lose t
   expect tab.is_visible("Undo")
   tab.visit("{link}&was_checks=one_tuck-diff")
   expect not tab.is_visible("Undo") and tab.is_visible(warning)
+}
+
+test "she can see a mark's drawing, and how to look for it, without leaving the plate" {
+  set_time_limit(120s)
+  tab = open_tab(locked_box)
+  outline = tab.attribute(css(".choice:last-child g:last-child .edge"), "d")
+  tab.visit("/?answers=peaked")
+  tab.click(button("Floor", "How to look"))
+  expect tab.texts(css(".help figcaption")) == ["Loose flaps, locked by a tongue"]
+  expect outline is not none and tab.attribute(css(".help g:last-child .edge"), "d") == outline
+  expect tab.has_text(css(".help"), "look straight down")
+  expect tab.address() == "/?answers=peaked" and tab.is_visible("Plate IX")
+}
+
+test "no check asks her to damage a carton, even one that's glued shut" {
+  set_time_limit(120s)
+  tab = open_tab("/?answers=short_flap")
+  asked = [Question.shape, :body, :top, :underside, :header, :walls, :end_edge, :tucks, :corners]
+  expect tab.count(css(".checker")) == asked.size
+  for question in asked {
+    tab.click(button(question.topic, "How to look"))
+    expect tab.texts(css(".help svg + figcaption")) == [sign_of(question, :economy_seal).label]
+    expect tab.has_text(css(".help"), instruction(question))
+    expect tab.has_text(css(".help"), "from the inside")
+      == tab.has_text(css(".help"), "If it's glued shut, leave it")
+    tab.press("escape")
+  }
 }
