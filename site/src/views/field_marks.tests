@@ -208,3 +208,13 @@ test "no check asks her to damage a carton, even one that's glued shut" {
     tab.press("escape")
   }
 }
+
+test "the warning doesn't move the button that she has just pressed" {
+  set_time_limit(120s)
+  tab = open_tab("/?answers=peaked")
+  tab.resize(1280, 1600)
+  differs = button("Floor", "Differs")
+  before = tab.bounding_box(differs).y
+  tab.click(differs)
+  expect tab.is_visible(warning) and (tab.bounding_box(differs).y - before).abs() < 1.0
+}

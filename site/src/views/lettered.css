@@ -1,6 +1,19 @@
 figure { display: grid; align-content: start; gap: 0.6rem }
 
-.caution { padding: 0.3rem 0.9rem; border: 1px dashed; background: #96341c10; color: var(--red); font-weight: 700; text-align: center }
+.caution {
+  display: grid;
+  place-content: center;
+  height: 2.6rem;
+  border: 1px dashed;
+  background: #96341c10;
+  color: var(--red);
+  font-weight: 700;
+  line-height: 1.1;
+  text-align: center;
+}
+
+/* The pattern makes room for the warning, so that the choices below don't move under her finger. */
+.caution + :global(svg.flat) { height: calc(var(--drawing-height) - 3.2rem) }
 
 text {
   fill: var(--red);
