@@ -1,5 +1,5 @@
 // Compares the page with a plain model of the brief, after every click. The model shares only the
-// tables with the page, so it mustn't call anything in key, notebook, cards or sketch.
+// tables with the page, so it mustn't call anything in the other rules, or in sketch.
 import test_tabs { BrowserTab, css, open_tab }
 import ./pattern/panels { panels_of }
 import ./rules/questions { Sign, Stage, instruction }
@@ -114,6 +114,12 @@ fn notes_on(sample: Style, clear: u16) -> List<Note> {
   notes
 }
 
+fn open_with(notes: [Note]) -> BrowserTab {
+  words =
+    notes.map(note => note.sign.map(sign => "{sign.name}") else "cant_tell-{note.question.name}")
+  open_tab("/?answers={words.join(".")}")
+}
+
 // `pick` chooses one of the replies on offer, or "can't tell".
 fn make_change(tab: BrowserTab, edit notes: List<Note>, position: Int, pick: Int) {
   before = copy notes
@@ -143,9 +149,7 @@ test "the page agrees with the model as she changes her mind" (
 ) {
   set_time_limit(5m)
   var notes = notes_on(sample, clear)
-  words =
-    notes.map(note => note.sign.map(sign => "{sign.name}") else "cant_tell-{note.question.name}")
-  tab = open_tab("/?answers={words.join(".")}")
+  tab = open_with(notes)
   for (position, pick) in [first, second] {
     make_change(tab, edit notes, position % notes.size, pick)
   }
@@ -165,4 +169,80 @@ test "it agrees on every card, new or reopened, for someone who can only tell by
     tab.click("Change {note.question.topic}")
     expect_card(tab, notes, position, note.question)
   }
+}
+
+// The choice that she has pressed for each mark.
+type Pressed = Map<Question, Text>
+
+fn unseen_marks(notes: [Note]) -> List<Question> {
+  [only] = left_by(notes) else return []
+  Question.all.filter(question => {
+    question.stage != :torn
+      and not sign_of(question, only).is_moot
+      and notes.all(note => note.question != question or note.sign is none)
+  })
+}
+
+fn expect_checks(tab: BrowserTab, notes: [Note], pressed: Pressed) {
+  unseen = unseen_marks(notes)
+  differing = unseen.filter(it => pressed.get(it) == "Differs").map(it => copy it.topic)
+  line: Text = match unseen.size - pressed.size {
+    _ if left_by(notes).size > 1 => ""
+    _ if differing != [] => "Closest style only. Your sample differs in: {differing.join(", ")}."
+    0 => "Confirmed: every field mark matches."
+    1 => "Not yet confirmed: 1 field mark to check."
+    left => "Not yet confirmed: {left} field marks to check."
+  }
+
+  expect tab.texts(css(".standing")).join(" | ") == line
+  expect tab.count(css(".caution")) == min(differing.size, 1)
+  expect tab.count(css(".checker")) == unseen.size
+  expect tab.texts(css("[aria-pressed=true]")) == unseen.filter_map(it => copy pressed.get(it))
+  expect tab.texts(css(".reply")) == notes.map(note => note.wording())
+}
+
+test "her checks agree with the model as she makes them, changes an answer and undoes that" (
+  sample: Style,
+  unclear: (Question, Question),
+  presses: [(u8, u8); 4],
+  position: u8,
+  pick: u8?,
+) {
+  set_time_limit(5m)
+  before = notes_on(sample, ~((u16(1) << Int(unclear.0)) | (u16(1) << Int(unclear.1))))
+  unseen = unseen_marks(before)
+  tab = open_with(before)
+  var pressed = Pressed()
+  for (mark, choice) in presses {
+    if unseen.is_empty() { break }
+    question = unseen[mark % unseen.size]
+    label = ["Matches", "Differs", "Clear"][choice % if pressed.has(question) { 3 } else { 2 }]
+    tab.click(css("[aria-label='{question.topic}'] button", text: label))
+    if label == "Clear" { pressed.swap_remove(question) } else { pressed[question] = label }
+  }
+
+  expect_checks(tab, before, pressed)
+
+  // With no `pick`, she gives her sample's true answer.
+  at = position % before.size
+  asked = before[at].question
+  signs = replies_to(before[..at], asked)
+  sign = if pick is some(index) {
+    signs.get(index % (signs.size + 1))
+  } else {
+    sign_of(asked, sample)
+  }
+
+  note = Note { question: asked, sign }
+  tab.click("Change {asked.topic}")
+  tab.click(note.button())
+  after = if note == before[at] { copy before } else { with_change(before, at, note) }
+  var kept = copy pressed
+  kept.retain((question, _) => left_by(after) == [sample] and (question != asked or sign is none))
+  expect_checks(tab, after, kept)
+  dropped = unseen.filter(it => pressed.has(it) and not kept.has(it))
+  expect tab.texts(css(".dropped-checks del")) == dropped.map(it => "{it.topic}: {pressed[it]}")
+  if after == before { return }
+  tab.click("Undo")
+  expect_checks(tab, before, pressed)
 }
