@@ -1,0 +1,127 @@
+// What she measures on the closed sample, from outside, and the limits on that.
+import ./styles { Style }
+
+pub type Millimeters = Decimal(2)
+
+pub table Measure | label: Str | least: Millimeters | most: Millimeters {
+  width           | "Width"    | 15                 | 600
+  depth           | "Depth"    | 15                 | 600
+  height          | "Height"   | 15                 | 600
+  board           | "Board"    | 0.2                | 3
+}
+
+pub const narrowest_gable: Millimeters = 120
+
+// These suit some style, but perhaps not the one that's named.
+pub type Measurements {
+  pub readonly width: Millimeters,
+  pub readonly depth: Millimeters,
+  pub readonly height: Millimeters,
+  pub readonly board: Millimeters,
+}
+  claim are_in_range(@width, @depth, @height, @board)
+
+spec fn are_in_range(
+  width: Millimeters,
+  depth: Millimeters,
+  height: Millimeters,
+  board: Millimeters,
+) -> Bool {
+  0.2 <= board <= 3 and every size in [width, depth, height] {
+    15 <= size <= 600 and size.units >= 10 * board.units
+  }
+}
+
+// The four fields, as they were typed.
+pub data Entries { width: Text = "", depth: Text = "", height: Text = "", board: Text = "" }
+
+pub type Problem =
+  | out_of_range(Measure)
+  | under_ten_boards(Measure)
+  | deeper_than_wide
+  | too_high_to_collapse
+  | no_room_for_a_hand
+
+pub data Refusal { problems: List<Problem> }
+
+pub fn Entries.read(self) -> Measurements {
+  // Just the entries that are in range are accepted, and each is taken as it was typed.
+  claim succeeds
+    == (Millimeters.read(@width) is some(width)
+      and Millimeters.read(@depth) is some(depth)
+      and Millimeters.read(@height) is some(height)
+      and Millimeters.read(@board) is some(board)
+      and are_in_range(width, depth, height, board))
+
+  claim if succeeds {
+    Millimeters.read(@width) == result.width
+      and Millimeters.read(@depth) == result.depth
+      and Millimeters.read(@height) == result.height
+      and Millimeters.read(@board) == result.board
+  }
+
+  (some(width), some(depth), some(height), some(board)) = (
+    @number(:width),
+    @number(:depth),
+    @number(:height),
+    @number(:board),
+  ) else {
+    unread = Measure.all.filter(measure => @number(measure) is none)
+    fail Refusal { problems: unread.map(measure => Problem.out_of_range(measure)) }
+  }
+
+  var problems = List<Problem>()
+  if width < board * 10 { problems.push(:under_ten_boards(:width)) }
+  if depth < board * 10 { problems.push(:under_ten_boards(:depth)) }
+  if height < board * 10 { problems.push(:under_ten_boards(:height)) }
+  if not problems.is_empty() { fail Refusal { problems } }
+  Measurements { width, depth, height, board }
+}
+
+pub fn Entries.field(self, measure: Measure) -> edit Text {
+  match measure {
+    :width => @width
+    :depth => @depth
+    :height => @height
+    :board => @board
+  }
+}
+
+fn Entries.number(self, measure: Measure) -> Millimeters? {
+  number = try Millimeters.read(@field(measure))
+  if measure.least <= number <= measure.most { number } else { none }
+}
+
+// Why the style can't be made at this size. It's empty if it can.
+pub fn Measurements.problems_for(self, style: Style) -> List<Problem> {
+  claim result.is_empty() == match style {
+    :snap_lock | :crash_lock => @depth <= @width
+    :gable => @depth <= @width and @width >= 120
+    :four_corner | :six_corner => 2 * @height.units <= @depth.units
+    else => true
+  }
+
+  var problems = List<Problem>()
+  if style == :gable and @width < narrowest_gable { problems.push(:no_room_for_a_hand) }
+  if style is :snap_lock | :crash_lock | :gable and @depth > @width {
+    problems.push(:deeper_than_wide)
+  }
+
+  if style is :four_corner | :six_corner and @height * 2 > @depth {
+    problems.push(:too_high_to_collapse)
+  }
+
+  problems
+}
+
+pub fn Measurements.entries(self) -> Entries {
+  Entries {
+    width: written(@width),
+    depth: written(@depth),
+    height: written(@height),
+    board: written(@board),
+  }
+}
+
+// A Decimal would print its trailing zeros.
+pub fn written(length: Millimeters) -> Text { "{F64(length)}" }
