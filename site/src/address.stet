@@ -1,7 +1,8 @@
-// How answers are written in the page's address, as in "box.side_seam.cant_tell-top", and how
-// checks are, as in "no_peg_hole-differs.plain_walls-matches".
+// How answers are written in the page's address, as in "box.side_seam.cant_tell-top", how checks
+// are, as in "no_peg_hole-differs.plain_walls-matches", and measurements, as in "100x40x60x0.5mm".
 import ./rules/checks { Check, Sample }
 import ./rules/key { Answer }
+import ./rules/measurements { Entries, Measurements }
 import ./rules/notebook { Notebook }
 import ./rules/questions { Question, Sign }
 import ./rules/styles { Style }
@@ -57,6 +58,18 @@ pub fn read_sample(answers: Str, checked: Str) -> Sample {
   found
 }
 
+pub fn write_measurements(size: Measurements) -> Text {
+  Entries { width, depth, height, board } = size.entries()
+  "{width}x{depth}x{height}x{board}mm"
+}
+
+// The unit marks the end, so that a board of 0.35 that's cut short isn't read as 0.3.
+pub fn read_measurements(text: Str) -> Measurements? {
+  numbers = try text.strip_suffix("mm")
+  [width, depth, height, board] = numbers.split('x').list() else return none
+  Entries { width, depth, height, board }.read() catch _ { return none }
+}
+
 expect read_answers("").answers == []
 
 expect read_answers("box..hat.cant_tell-hat.band.cant_tell-top").answers
@@ -84,4 +97,15 @@ test "a sample reads back as it was written" (style: Style, made: List<(Question
   var written = Sample(named)
   for (question, check) in made { written.set_check(sign_of(question, style), check) }
   expect read_sample(write_answers(named.answers), write_checks(written)) == written
+}
+
+test "measurements read back whole, and not at all if they're cut short" {
+  text = each("100x40x60x0.5mm", "120.25x60.5x180x0.35mm", "600x600x600x2.75mm")
+  expect read_measurements(text).map(size => write_measurements(size)) == text
+  for size in 0..text.size { expect read_measurements(text[..size]) is none }
+}
+
+test "one measurement that's nonsense or out of range spoils all four" {
+  text = each("hatx40x60x0.5", "100x40x601x0.5", "100x29x60x3", "100x40x0.5", "100x40x60x1x1", "")
+  expect read_measurements("{text}mm") is none
 }

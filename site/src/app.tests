@@ -117,3 +117,28 @@ test "she isn't told to peel a glued bottom when only one style that's left has 
   expect tab.texts(css(".choice"))
     == ["Falls into four shaped flaps", "Stays glued in two pairs", "Stays glued in one stack"]
 }
+
+test "measurements outlast every answer, check, change and Undo, until there's a new sample" {
+  set_time_limit(120s)
+  size = "&size=100x40x60x0.35mm"
+  tab = open_tab("/?answers={size}")
+  for target in [
+    "A tray with no lid",
+    "Slanting creases at the corners",
+    css("[aria-label=Floor] button", text: "Differs"),
+    "Roll-end tray",
+    "← Back to your sample",
+    "Change Walls",
+    "Keep my answer",
+    "Change Walls",
+    "Can't tell",
+    "Undo",
+  ] {
+    tab.click(target)
+    expect tab.address().contains(size)
+  }
+
+  expect tab.address() == "/?answers=open_tray.creased_walls&checks=bare_floor-differs{size}"
+  tab.click(each("Name another", "Start a new sample"))
+  expect tab.address() == "/?answers="
+}

@@ -1,7 +1,7 @@
 // The page's state. It's kept in the address, so that a reload loses nothing, Back takes back a
 // step, and each tab can have a sample of its own.
 import router
-import ./address { read_sample, write_answers, write_checks }
+import ./address { read_measurements, read_sample, write_answers, write_checks, write_measurements }
 import ./rules/cards { card_at }
 import ./rules/checks { Check, Sample }
 import ./rules/key { Answer }
@@ -9,6 +9,7 @@ import ./rules/questions { Question, Sign }
 import ./rules/styles { Style }
 
 pub live sample = read_sample(router.query("answers") else "", router.query("checks") else "")
+  .with_measurements(read_measurements(router.query("size") else ""))
 
 live notebook = @sample.notebook
 
@@ -30,15 +31,19 @@ pub live browsing = Style.from_name(router.query("plate") else "")
 fn position_named(name: Str) -> Size? { @notebook.position_of(try Question.from_name(name)) }
 
 fn sample_before(answered: Str, checked: Str) -> Sample? {
-  before = read_sample(answered, checked)
+  before = read_sample(answered, checked).with_measurements(@sample.measurements)
   if @sample.is_change_of(before) { before } else { none }
 }
 
 pub const new_sample_link: Href = "?answers="
 
+// The size follows the checks, so that a link which is cut short can't give a file that has lost
+// its warning.
 pub fn key_link(shown: Sample) -> Href {
-  link: Href = "?answers={write_answers(shown.notebook.answers)}"
-  if shown.checks.is_empty() { link } else { "{link}&checks={write_checks(shown)}" }
+  var link: Href = "?answers={write_answers(shown.notebook.answers)}"
+  if not shown.checks.is_empty() { link = "{link}&checks={write_checks(shown)}" }
+  if shown.measurements is some(size) { link = "{link}&size={write_measurements(size)}" }
+  link
 }
 
 pub fn change_link(asked: Question) -> Href { "{key_link(@sample)}&change={asked.name}" }
@@ -48,7 +53,7 @@ pub fn plate_link(style: Style) -> Href { "{key_link(@sample)}&plate={style.name
 pub fn give(answer: Answer) {
   var next = copy @notebook
   next.add(answer)
-  router.push(key_link(Sample(next)))
+  router.push(key_link(@sample.with_answers(next)))
 }
 
 pub fn change(answer: Answer) {

@@ -2,6 +2,7 @@
 // hasn't seen may still show that her carton isn't the style that's left.
 import ./key { Answer, is_candidate }
 import ./marks { Mark, marks_of }
+import ./measurements { Measurements }
 import ./notebook { Notebook }
 import ./questions { Question, Sign }
 import ./styles { Style }
@@ -13,15 +14,28 @@ pub table Check | label: Str {
 }
 
 // All that she has said of one carton. The key is only ever given the notebook.
-pub type Sample { pub readonly notebook: Notebook, pub readonly checks: Map<Sign, Check> }
+pub type Sample {
+  pub readonly notebook: Notebook,
+  pub readonly checks: Map<Sign, Check>,
+  pub readonly measurements: Measurements?,
+}
   claim every sign, _ in @checks { is_checkable(@notebook.answers, sign) }
 
 pub type Standing = closest(differing: List<Question>) | unconfirmed(left: Int) | confirmed
 
 pub fn Sample.new(notebook: Notebook) -> Sample {
-  claim result.notebook == notebook and result.checks.is_empty()
+  claim result.notebook == notebook and result.checks.is_empty() and result.measurements is none
 
-  Sample { notebook, checks: Map() }
+  Sample { notebook, checks: Map(), measurements: none }
+}
+
+pub fn Sample.with_measurements(self, measurements: Measurements?) -> Sample {
+  claim result.measurements == measurements
+
+  // Measuring changes no answer and no check.
+  claim result.notebook == @notebook and identical(result.checks, @checks)
+
+  Sample { ..self, measurements }
 }
 
 fn is_named(answers: [Answer], style: Style) -> Bool {
@@ -47,8 +61,9 @@ pub fn Sample.set_check(edit self, sign: Sign, check: Check?) {
     other == sign or @checks.get(other) == (old @checks).get(other)
   }
 
-  // No check changes an answer, or takes a tear.
+  // No check changes an answer or a measurement, or takes a tear.
   claim @notebook == old @notebook
+  claim @measurements == old @measurements
   claim every checked, _ in @checks { checked.question.stage != :torn }
 
   if not is_checkable(@notebook.answers, sign) { return }
@@ -62,6 +77,7 @@ pub fn Sample.with_answers(self, after: Notebook) -> Sample {
   }
 
   claim result.notebook == after
+  claim result.measurements == @measurements
 
   // A check lasts if the same style is named, unless its mark's own question has a clear answer.
   claim every sign: Sign {
@@ -76,12 +92,12 @@ pub fn Sample.with_answers(self, after: Notebook) -> Sample {
   if not Style.all.any(
     style => is_named(@notebook.answers, style) and is_named(after.answers, style)
   ) {
-    return Sample(after)
+    return Sample(after).with_measurements(@measurements)
   }
 
   var kept = copy @checks
   kept.retain((sign, _) => not after.answers.has(:saw(sign)))
-  Sample { notebook: after, checks: kept }
+  Sample { notebook: after, checks: kept, measurements: @measurements }
 }
 
 spec fn has_clear_answer(answers: [Answer], question: Question) -> Bool {
