@@ -1,6 +1,7 @@
 // The trade's names for the panels, and the letters that stand for them on a plate.
 import ../rules/styles { Style }
 import ../rules/traits { is_tray }
+import ./dimensions { stock }
 import ./layout { laid_out }
 import ./outlines { Point, bounds, point }
 import ./panels { Flap, Panel, Wall, panels_of }
@@ -66,12 +67,12 @@ table flap_name(flap: Flap) -> Str? {
 }
 
 fn place_on(panel: Panel) -> Point {
-  (low, high) = bounds(laid_out(panel).outline)
+  (low, high) = bounds(laid_out(panel, stock).outline)
   low.mix(high, 0.5) + point(0, nudge(panel))
 }
 
 // How far down to move a letter from the middle of its panel, to keep it off a hole or an edge.
-table nudge(panel: Panel) -> Int {
+table nudge(panel: Panel) -> F64 {
   :flap(:header, _, _) or :flap(:handle, _, _) or :flap(:gable_end, _, _) => 15
   :flap(:header_lining, _, _) or :flap(:snap_socket, _, _) or :flap(:snap_side, _, _) => -9
   else => 0

@@ -1,18 +1,22 @@
 // Where each panel lies on the flat sheet. The origin is the main face's top left corner.
+import ./dimensions { Dimensions }
 import ./outlines { Outline, Point, point }
 import ./panels { Edge, Flap, Panel, Wall }
-import ./shapes { Shape, face_width, height, hood_depth, inner_neighbor, side_width }
+import ./shapes { Shape, hinge_distance, hood_depth, inner_neighbor }
 
 // The line that a panel turns on, as a point on it and two directions.
 pub data Hinge { origin: Point, along: Point, outward: Point }
 
 // A wall's left edge and its width.
-table span(wall: Wall) -> (Int, Int) {
-  :hood_front  => (-side_width - face_width - hood_depth, hood_depth)
-  :second_face => (-side_width - face_width, face_width)
-  :left_side   => (-side_width, side_width)
-  :main_face   => (0, face_width)
-  :right_side  => (face_width, side_width)
+fn span(wall: Wall, size: Dimensions) -> (F64, F64) {
+  (face, side) = (size.face_width, size.side_width)
+  match wall {
+    :hood_front => (-side - face - hood_depth, hood_depth)
+    :second_face => (-side - face, face)
+    :left_side => (-side, side)
+    :main_face => (0, face)
+    :right_side => (face, side)
+  }
 }
 
 // The panel that this one is hinged to. The main face has none.
@@ -22,7 +26,7 @@ pub fn parent_of(panel: Panel) -> Panel? {
     :wall(:left_side) | :wall(:right_side) => :wall(:main_face)
     :wall(:second_face) => :wall(:left_side)
     :wall(:hood_front) => :wall(:second_face)
-    :flap(flap, wall, edge) => if inner_neighbor(flap) is some((inner, _)) {
+    :flap(flap, wall, edge) => if inner_neighbor(flap) is some(inner) {
       :flap(inner, wall, edge)
     } else {
       :wall(wall)
@@ -30,33 +34,32 @@ pub fn parent_of(panel: Panel) -> Panel? {
   }
 }
 
-pub fn hinge_of(panel: Panel) -> Hinge {
+pub fn hinge_of(panel: Panel, size: Dimensions) -> Hinge {
   match panel {
-    :wall(wall) => wall_hinge(wall)
-    :flap(flap, wall, edge) => flap_hinge(flap, wall, edge)
+    :wall(wall) => wall_hinge(wall, size)
+    :flap(flap, wall, edge) => flap_hinge(flap, wall, edge, size)
   }
 }
 
-fn wall_hinge(wall: Wall) -> Hinge {
-  (left, width) = span(wall)
-  (x, direction) = if left < 0 { (left + width, -1) } else { (left, 1) }
+fn wall_hinge(wall: Wall, size: Dimensions) -> Hinge {
+  (left, width) = span(wall, size)
+  (x, direction) = if left < 0 { (left + width, -1.0) } else { (left, 1.0) }
   Hinge { origin: point(x, 0), along: point(0, 1), outward: point(direction, 0) }
 }
 
-fn flap_hinge(flap: Flap, wall: Wall, edge: Edge) -> Hinge {
-  (left, width) = span(wall)
+fn flap_hinge(flap: Flap, wall: Wall, edge: Edge, size: Dimensions) -> Hinge {
+  (left, width) = span(wall, size)
 
   // The two sides' flaps mirror each other, except that a crash lock's two halves are the same.
   is_mirrored = wall == :right_side and flap != :crash_minor
-  (x, direction) = if is_mirrored { (left + width, -1) } else { (left, 1) }
+  (x, direction) = if is_mirrored { (left + width, -1.0) } else { (left, 1.0) }
   (start, along, outward) = match edge {
     :top => (point(x, 0), point(direction, 0), point(0, -1))
-    :bottom => (point(x, height), point(direction, 0), point(0, 1))
+    :bottom => (point(x, size.height), point(direction, 0), point(0, 1))
     :left => (point(left, 0), point(0, 1), point(-1, 0))
   }
 
-  distance = if inner_neighbor(flap) is some((_, beyond)) { beyond } else { 0 }
-  Hinge { origin: start + outward * F64(distance), along, outward }
+  Hinge { origin: start + outward * hinge_distance(flap, size), along, outward }
 }
 
 fn Hinge.place(self, outline: Outline) -> Outline {
@@ -64,11 +67,11 @@ fn Hinge.place(self, outline: Outline) -> Outline {
 }
 
 // The panel's shape, where it lies on the sheet.
-pub fn laid_out(panel: Panel) -> Shape {
-  hinge = hinge_of(panel)
+pub fn laid_out(panel: Panel, size: Dimensions) -> Shape {
+  hinge = hinge_of(panel, size)
   shape = match panel {
-    :wall(wall) => shapes.plain(height, span(wall).1)
-    :flap(flap, _, _) => shapes.shape_of(flap)
+    :wall(wall) => shapes.plain(size.height, span(wall, size).1)
+    :flap(flap, _, _) => shapes.shape_of(flap, size)
   }
 
   Shape {

@@ -4,13 +4,13 @@ import vectors { Vec2, vec2 }
 pub type Point = Vec2<F64>
 pub type Outline = List<Point>
 
-pub data Corner { x: Int, y: Int, radius: Int }
+pub data Corner { x: F64, y: F64, radius: F64 }
 
 const lines_per_curve = 6
 
-pub fn point(x: Int, y: Int) -> Point { vec2(F64(x), F64(y)) }
+pub fn point(x: F64, y: F64) -> Point { vec2(x, y) }
 
-pub fn at(x: Int, y: Int, radius: Int = 0) -> Corner { Corner { x, y, radius } }
+pub fn at(x: F64, y: F64, radius: F64 = 0) -> Corner { Corner { x, y, radius } }
 
 pub fn through(corners: [Corner]) -> Outline {
   points = corners.map(corner => point(corner.x, corner.y))
@@ -18,7 +18,7 @@ pub fn through(corners: [Corner]) -> Outline {
   for index, corner in corners {
     before = points[(index + points.size - 1) % points.size]
     after = points[(index + 1) % points.size]
-    outline.append(rounded(before, points[index], after, F64(corner.radius)))
+    outline.append(rounded(before, points[index], after, corner.radius))
   }
 
   outline
@@ -38,11 +38,11 @@ fn rounded(before: Point, corner: Point, after: Point, radius: F64) -> Outline {
 }
 
 // An outline that's `width` across, and whose right half mirrors its left.
-pub fn symmetric(width: Int, left_half: [Corner]) -> Outline {
+pub fn symmetric(width: F64, left_half: [Corner]) -> Outline {
   through(left_half + left_half.reversed().map(corner => Corner { ..corner, x: width - corner.x }))
 }
 
-pub fn rectangle(left: Int, top: Int, right: Int, bottom: Int, radius: Int = 0) -> Outline {
+pub fn rectangle(left: F64, top: F64, right: F64, bottom: F64, radius: F64 = 0) -> Outline {
   symmetric(left + right, [at(left, top, radius: radius), at(left, bottom, radius: radius)])
 }
 

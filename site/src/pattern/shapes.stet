@@ -1,16 +1,17 @@
 // The shape of each flap, in millimeters. Here x runs along the hinge, and y goes out from it.
+import ./dimensions { Dimensions, stock }
 import ./outlines { Corner, Outline, at, point, rectangle, symmetric, through }
 import ./panels { Flap }
 
-// Every style is drawn at this one size.
-pub const face_width = 140
-pub const side_width = 60
-pub const height = 150
-pub const hood_depth = 34
+// The flaps that use these only suit the stock size so far.
+const face_width = stock.face_width
+const side_width = stock.side_width
+const height = stock.height
+pub const hood_depth = 34.0
 
-const header_depth = 44
-const roof_depth = 50
-const rim_depth = 5
+const header_depth = 44.0
+const roof_depth = 50.0
+const rim_depth = 5.0
 
 pub data Shape {
   // The cut edge, from one end of the hinge round to the other.
@@ -23,20 +24,32 @@ pub data Shape {
   glue: List<Outline> = [],
 }
 
-// For a flap that's hinged to another, that one and how far out from the wall the hinge is.
-pub table inner_neighbor(flap: Flap) -> (Flap, Int)? {
-  :tuck          => (:lid, side_width)
-  :header_lining => (:header, header_depth)
-  :snap_tongue   => (:snap_cover, side_width / 2)
-  :handle        => (:roof, roof_depth)
-  :rim           => (:outer_wall, side_width)
-  :inner_wall    => (:rim, side_width + rim_depth)
+// For a flap that's hinged to another, that one.
+pub table inner_neighbor(flap: Flap) -> Flap? {
+  :tuck          => :lid
+  :header_lining => :header
+  :snap_tongue   => :snap_cover
+  :handle        => :roof
+  :rim           => :outer_wall
+  :inner_wall    => :rim
   else           => none
 }
 
-pub fn shape_of(flap: Flap) -> Shape {
+// How far out from the wall a flap's hinge is.
+pub fn hinge_distance(flap: Flap, size: Dimensions) -> F64 {
   match flap {
-    :seam_flap => glued(tapered(height, 20, 6), rectangle(10, 4, height - 10, 16))
+    :tuck | :rim => size.side_width
+    :header_lining => header_depth
+    :snap_tongue => size.side_width / 2
+    :handle => roof_depth
+    :inner_wall => size.side_width + rim_depth
+    else => 0
+  }
+}
+
+pub fn shape_of(flap: Flap, size: Dimensions) -> Shape {
+  match flap {
+    :seam_flap => seam_flap(size)
     :lid => plain(face_width, side_width)
     :tuck => face_flap([at(10, 0), at(2, 0), at(2, 21, radius: 15)])
     :dust_flap => side_flap([at(0, 0), at(1, 7), at(5, 11), at(9, 36, radius: 4)])
@@ -67,9 +80,9 @@ pub fn shape_of(flap: Flap) -> Shape {
   }
 }
 
-pub fn plain(width: Int, depth: Int) -> Shape { tapered(width, depth, 0) }
+pub fn plain(width: F64, depth: F64) -> Shape { tapered(width, depth, 0) }
 
-fn tapered(width: Int, depth: Int, taper: Int) -> Shape {
+fn tapered(width: F64, depth: F64, taper: F64) -> Shape {
   Shape { outline: symmetric(width, [at(0, 0), at(taper, depth)]) }
 }
 
@@ -81,8 +94,19 @@ fn side_flap(half: [Corner]) -> Shape { Shape { outline: symmetric(side_width, h
 
 fn glued(shape: Shape, patch: Outline) -> Shape { Shape { ..shape, glue: [patch] } }
 
+fn seam_flap(size: Dimensions) -> Shape {
+  depth = min(max(20, 10 * size.board), 0.6 * size.side_width).floor()
+  taper = min(0.3 * depth, size.height / 8)
+  margin = min(depth / 5, size.height / 10)
+  end = taper + margin
+  glued(
+    tapered(size.height, depth, taper),
+    rectangle(end, margin, size.height - end, depth - margin),
+  )
+}
+
 // A long slot from `base` to `shoulder`, with a notch that goes on to `peak`.
-fn peg_hole(base: Int, shoulder: Int, peak: Int) -> Outline {
+fn peg_hole(base: F64, shoulder: F64, peak: F64) -> Outline {
   symmetric(face_width, [
     at(46, base, radius: 5),
     at(46, shoulder, radius: 5),
@@ -126,7 +150,7 @@ fn creased_wall() -> Shape {
 }
 
 // It's cut back at 45°, so that it's only glued to the part of the next wall above the crease.
-fn corner_tab(width: Int, depth: Int) -> Shape {
+fn corner_tab(width: F64, depth: F64) -> Shape {
   tab = cut([at(0, 0), at(2, depth), at(width - depth - 2, depth), at(width, 0)])
   glued(tab, through([
     at(4, 4),

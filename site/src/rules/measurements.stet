@@ -1,5 +1,6 @@
 // What she measures on the closed sample, from outside, and the limits on that.
 import ./styles { Style }
+import ./traits { sign_of }
 
 pub type Millimeters = Decimal(2)
 
@@ -112,6 +113,43 @@ pub fn Measurements.problems_for(self, style: Style) -> List<Problem> {
   }
 
   problems
+}
+
+// Half a board can take a third decimal.
+pub type Span = Decimal(3)
+pub data Spans { width: Span, depth: Span, height: Span }
+
+// A crease lies in the middle of the board, so a size loses half a board at each end that has one.
+pub fn Measurements.between_creases(self, style: Style) -> Spans {
+  claim result.width.units == 10 * (@width.units - @board.units)
+  claim result.depth.units == 10 * (@depth.units - @board.units)
+  claim result.height.units == match style {
+    :sleeve => 10 * @height.units
+    :four_corner | :roll_end_tray => 10 * @height.units - 5 * @board.units
+    else => 10 * (@height.units - @board.units)
+  }
+
+  // At a size that's accepted, a collapsing wall is long enough for its two 45° creases not to
+  // cross, and a locked floor is wide enough for its two 45° edges.
+  claim if @problems_for(style).is_empty() and sign_of(:walls, style) == :creased_walls {
+    2 * result.height.units <= result.depth.units
+  }
+
+  claim if @problems_for(style).is_empty() and sign_of(:underside, style) == :locked_under {
+    result.depth <= result.width
+  }
+
+  closed_ends = match sign_of(:shape, style) {
+    :band => 0
+    :open_tray => 1
+    else => 2
+  }
+
+  Spans { width: @span(@width, 2), depth: @span(@depth, 2), height: @span(@height, closed_ends) }
+}
+
+fn Measurements.span(self, outside: Millimeters, creases: Int) -> Span {
+  Span.units(10 * outside.units - 5 * creases * @board.units)
 }
 
 pub fn Measurements.entries(self) -> Entries {

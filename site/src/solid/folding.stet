@@ -1,6 +1,7 @@
 // Folds a flat pattern into a carton. The sheet lies printed side up at z = 0, and folds away
 // from the reader, toward greater z.
 import vectors { Vec3, vec3 }
+import ../pattern/dimensions { Dimensions, stock }
 import ../pattern/layout { hinge_of, parent_of }
 import ../pattern/outlines { Outline }
 import ../pattern/panels { Flap, Panel, panels_of }
@@ -13,7 +14,6 @@ pub type Spot = Vec3<F64>
 type Phase = body | base | top
 
 const moves_per_phase = 3
-const board_thickness = 0.6
 
 // How many moves of each phase have been made. A fraction is a move that's under way.
 pub data Pose { body: F64 = 3.0, base: F64 = 3.0, top: F64 = 3.0 }
@@ -95,21 +95,32 @@ fn Pose.progress(self, style: Style, panel: Panel) -> F64 {
 }
 
 // Where these points of a panel end up. They turn on its hinge, then on its parent's, and so on.
-pub fn folded(style: Style, pose: Pose, panel: Panel, points: Outline) -> List<Spot> {
+pub fn folded(
+  style: Style,
+  size: Dimensions,
+  pose: Pose,
+  panel: Panel,
+  points: Outline,
+) -> List<Spot> {
   var spots = points.map(it => vec3(it.x, it.y, 0.0))
   var turning = panel
   while parent_of(turning) is some(parent) {
-    spots = turned(spots, turning, pose.progress(style, turning))
+    spots = turned(spots, turning, size, pose.progress(style, turning))
     turning = parent
   }
 
   spots
 }
 
-fn turned(spots: [Spot], panel: Panel, progress: F64) -> List<Spot> {
-  hinge = hinge_of(panel)
+// Layers are only drawn apart so that one hides another.
+fn layer_spacing(size: Dimensions) -> F64 {
+  if size == stock { 0.6 } else { size.board / 2 }
+}
+
+fn turned(spots: [Spot], panel: Panel, size: Dimensions, progress: F64) -> List<Spot> {
+  hinge = hinge_of(panel, size)
   angle = (F64(fold_of(panel).degrees) * progress).to_radians()
-  inset = F64(fold_of(panel).layer) * board_thickness * progress
+  inset = F64(fold_of(panel).layer) * layer_spacing(size) * progress
   (cosine, sine) = (angle.cos(), angle.sin())
   spots.map(spot => {
     out = (spot.xy() - hinge.origin).dot(hinge.outward)

@@ -1,7 +1,38 @@
-import ../pattern/layout { laid_out }
+import ../pattern/dimensions { dimensions_for, samples_of }
+import ../pattern/layout { laid_out, redrawn }
 
 fn outline_in(style: Style, pose: Pose, panel: Panel) -> List<Spot> {
-  folded(style, pose, panel, laid_out(panel).outline)
+  folded(style, stock, pose, panel, laid_out(panel, stock).outline)
+}
+
+// Where the panel is once the carton is shut.
+fn made_up(style: Style, size: Dimensions, panel: Panel) -> List<Spot> {
+  folded(style, size, Pose {}, panel, laid_out(panel, size).outline)
+}
+
+fn box_round(spots: [Spot]) -> (Spot, Spot) {
+  var low = spots[0], high = spots[0]
+  for spot in spots { (low, high) = (low.min(spot), high.max(spot)) }
+  (low, high)
+}
+
+test "at every size, a pattern folds up to her measurements" {
+  style = each(redrawn)
+  for sample in samples_of(style) {
+    size = dimensions_for(style, sample)
+    (low, high) = box_round(panels_of(style).flat_map(panel => made_up(style, size, panel)))
+
+    // The model follows the middle of the board, so there's half a board more at each closed end.
+    ends = match style {
+      :sleeve => vec3(2.0, 0.0, 2.0)
+      :four_corner | :roll_end_tray => vec3(2.0, 2.0, 1.0)
+      else => vec3(2.0, 2.0, 2.0)
+    }
+
+    (width, depth, height) = (F64(sample.width), F64(sample.depth), F64(sample.height))
+    expected = if is_tray(style) { vec3(depth, width, height) } else { vec3(width, height, depth) }
+    expect (high - low + ends * (size.board / 2) - expected).length() < 0.001
+  }
 }
 
 test "every pattern folds up to 140 by 150 by 60, apart from a header or a roof" {

@@ -1,9 +1,9 @@
 // Turns a carton, in some pose and seen from some side, into patches to paint.
 import vectors { vec3 }
+import ../pattern/dimensions { Dimensions, stock }
 import ../pattern/layout { laid_out, parent_of }
 import ../pattern/outlines { Outline, point }
 import ../pattern/panels { Flap, Panel, panels_of }
-import ../pattern/shapes
 import ../rules/styles { Style }
 import ../rules/traits { is_tray }
 import ./facets { Facet, Line, back_to_front, sides_of }
@@ -11,6 +11,7 @@ import ./folding { Pose, Spot, folded }
 
 pub data Scene {
   style: Style,
+  size: Dimensions = stock,
   pose: Pose = Pose {},
   // How many degrees the eye is to the right of the carton, and above it.
   turn: Int = 32,
@@ -37,9 +38,9 @@ pub fn Scene.patches(self) -> List<Patch> {
 }
 
 fn Scene.facet(self, panel: Panel) -> Facet {
-  shape = laid_out(panel)
+  shape = laid_out(panel, @size)
   children = panels_of(@style).filter(other => parent_of(other) == panel)
-  slots = children.flat_map(child => laid_out(child).slots)
+  slots = children.flat_map(child => laid_out(child, @size).slots)
   loops = ([shape.outline] + shape.holes + slots).map(outline => @seen(panel, outline))
   axes = @seen(panel, [point(0, 0), point(1, 0), point(0, 1)])
   inward = (axes[1] - axes[0]).cross(axes[2] - axes[0])
@@ -55,8 +56,14 @@ fn Scene.facet(self, panel: Panel) -> Facet {
 }
 
 fn Scene.seen(self, panel: Panel, points: Outline) -> List<Spot> {
-  middle = vec3(F64(shapes.face_width), F64(shapes.height), F64(shapes.side_width)) * 0.5
-  folded(@style, @pose, panel, points).map(spot => @from_eye(stood_up(@style, spot - middle)))
+  folded(@style, @size, @pose, panel, points)
+    .map(spot => @from_eye(stood_up(@style, @centered(spot))))
+}
+
+// Every carton is drawn about as large as the stock one, which the hatching and the margins suit.
+fn Scene.centered(self, spot: Spot) -> Spot {
+  extent = vec3(@size.face_width, @size.height, @size.side_width)
+  (spot - extent * 0.5) * (stock.height / extent.max_abs_component())
 }
 
 // A tube stands on its end, and a tray lies on its main face with any lid at the back.

@@ -1,4 +1,5 @@
 // Draws flat patterns, in ink and pencil.
+import ../pattern/dimensions { stock }
 import ../pattern/layout { hinge_line, laid_out, parent_of }
 import ../pattern/outlines { closed_paths, open_path, open_paths, view_box }
 import ../pattern/panels { Panel }
@@ -26,7 +27,7 @@ pub view Textures() {
 
 // Any children are drawn over the pattern, in its coordinates.
 pub view FlatPattern(sketch: Sketch, label: Str, tinted: [Panel] = [], children: view()) {
-  live extent = (sketch.inked + sketch.penciled).flat_map(panel => laid_out(panel).outline)
+  live extent = (sketch.inked + sketch.penciled).flat_map(panel => laid_out(panel, stock).outline)
 
   <svg class="flat" viewBox={view_box(@extent, 6.0)} role="img" aria-label={label}>
     <g class="pencil" filter="url(#graphite)">
@@ -53,7 +54,7 @@ pub view Tracing(pieces: [Panel]) {
 }
 
 view Piece(panel: Panel, is_tinted: Bool = false) {
-  live shape = laid_out(panel)
+  live shape = laid_out(panel, stock)
 
   <path
     class="cut"
@@ -69,7 +70,7 @@ view Piece(panel: Panel, is_tinted: Bool = false) {
 
 // Two panels each have a solid edge where they meet, so that's painted out under the crease.
 view Fold(panel: Panel) {
-  live line = open_path(hinge_line(laid_out(panel)))
+  live line = open_path(hinge_line(laid_out(panel, stock)))
 
   <path class="painted-out" d={@line}/>
   <path class="crease" d={@line}/>

@@ -1,4 +1,5 @@
 import test_tabs { BrowserTab, css, open_tab }
+import ../pattern/dimensions { stock }
 import ../pattern/layout { hinge_line, laid_out, parent_of }
 import ../pattern/outlines { closed_paths, open_path }
 import ../pattern/panels { Panel }
@@ -33,7 +34,7 @@ test "while the hinges are unknown, the top lid is in ink and a bottom lid is pe
 // Expects that the selector finds these panels, with their holes, and nothing else.
 fn expect_drawn(tab: BrowserTab, selector: Str, pieces: [Panel]) {
   expect tab.count(css(selector)) == pieces.size
-  for shape in pieces.map(piece => laid_out(piece)) {
+  for shape in pieces.map(piece => laid_out(piece, stock)) {
     path = closed_paths([shape.outline] + shape.holes + shape.slots)
     expect tab.count(css("{selector}[d='{path}']")) == 1
   }
@@ -85,7 +86,7 @@ test "each panel that's hinged to an inked one has a crease there, in its own in
   for piece in hinged {
     // The pencil has to come after the ink, or the ink would cover it.
     layer = if shared.has(piece) { ".ink" } else { ".ink ~ .pencil" }
-    line = "[d='{open_path(hinge_line(laid_out(piece)))}']"
+    line = "[d='{open_path(hinge_line(laid_out(piece, stock)))}']"
     expect tab.count(css("{layer} .painted-out{line} + .crease{line}")) > 0
   }
 }
