@@ -50,20 +50,20 @@ pub fn hinge_distance(flap: Flap, size: Dimensions) -> F64 {
 pub fn shape_of(flap: Flap, size: Dimensions) -> Shape {
   match flap {
     :seam_flap => seam_flap(size)
-    :lid => plain(face_width, side_width)
-    :tuck => face_flap([at(10, 0), at(2, 0), at(2, 21, radius: 15)])
-    :dust_flap => side_flap([at(0, 0), at(1, 7), at(5, 11), at(9, 36, radius: 4)])
-    :header => Shape { ..plain(face_width, header_depth), holes: [peg_hole(14, 24, 32)] }
-    :header_lining => header_lining()
+    :lid => plain(size.face_width, size.side_width)
+    :tuck => tuck(size)
+    :dust_flap => dust_flap(size)
+    :header => Shape { ..plain(size.face_width, header_depth), holes: [peg_hole(size, 0)] }
+    :header_lining => header_lining(size)
     :snap_socket => face_flap([at(0, 0), at(1, 46), at(36, 46, radius: 5), at(36, 30)])
     :snap_side => cut([at(0, 0), at(30, 36), at(30, 50, radius: 7), at(58, 50), at(60, 0)])
     :snap_cover => tapered(face_width, side_width / 2, 37)
     :snap_tongue => face_flap([at(37, 0), at(38, 16, radius: 8)])
     :crash_major => crash_major()
     :crash_minor => cut([at(0, 0), at(30, 30), at(50, 30), at(60, 0)])
-    :seal_ear => tapered(side_width, 28, 4)
-    :full_inner => glued(tapered(face_width, 57, 2), rectangle(10, 8, face_width - 10, 49))
-    :short_inner => glued(tapered(face_width, 24, 2), rectangle(10, 6, face_width - 10, 19))
+    :seal_ear => seal_ear(size)
+    :full_inner => full_inner(size)
+    :short_inner => short_inner(size)
     :roof => tapered(face_width, roof_depth, 13)
     :handle => handle()
     :gable_end => gable_end()
@@ -88,14 +88,30 @@ fn tapered(width: F64, depth: F64, taper: F64) -> Shape {
 
 fn cut(corners: [Corner]) -> Shape { Shape { outline: through(corners) } }
 
+fn mirrored(width: F64, half: [Corner]) -> Shape { Shape { outline: symmetric(width, half) } }
+
 fn face_flap(half: [Corner]) -> Shape { Shape { outline: symmetric(face_width, half) } }
 
 fn side_flap(half: [Corner]) -> Shape { Shape { outline: symmetric(side_width, half) } }
 
 fn glued(shape: Shape, patch: Outline) -> Shape { Shape { ..shape, glue: [patch] } }
 
+// The gap that lets one panel pass another. It's never less than a board.
+fn clearance(size: Dimensions) -> F64 {
+  shortest = min(size.face_width, min(size.side_width, size.height))
+  max(size.board, min(2, shortest / 30))
+}
+
+// A flap's usual depth, or ten boards if that's more, as far as there's room.
+fn practical(usual: F64, room: F64, size: Dimensions) -> F64 {
+  min(max(usual, 10 * size.board), room).floor()
+}
+
+// How far a flap on one side can reach without meeting the flap on the other.
+fn short_of_middle(size: Dimensions) -> F64 { (size.face_width - clearance(size)) / 2 }
+
 fn seam_flap(size: Dimensions) -> Shape {
-  depth = min(max(20, 10 * size.board), 0.6 * size.side_width).floor()
+  depth = practical(20, 0.6 * size.side_width, size)
   taper = min(0.3 * depth, size.height / 8)
   margin = min(depth / 5, size.height / 10)
   end = taper + margin
@@ -105,19 +121,78 @@ fn seam_flap(size: Dimensions) -> Shape {
   )
 }
 
-// A long slot from `base` to `shoulder`, with a notch that goes on to `peak`.
-fn peg_hole(base: F64, shoulder: F64, peak: F64) -> Outline {
-  symmetric(face_width, [
-    at(46, base, radius: 5),
-    at(46, shoulder, radius: 5),
-    at(63, shoulder),
-    at(64, peak, radius: 6),
+// It has a slit at each end of its hinge, to lock under a dust flap.
+fn tuck(size: Dimensions) -> Shape {
+  depth = practical(21, min(0.7 * size.side_width, 0.45 * size.height), size)
+  gap = clearance(size)
+  slit = min(8, size.face_width / 8)
+  radius = min(depth * 5 / 7, size.face_width / 4)
+  mirrored(size.face_width, [at(gap + slit, 0), at(gap, 0), at(gap, depth, radius: radius)])
+}
+
+// Its shoulders catch the tuck, and keep their size unless the flap is too small for them.
+fn dust_flap(size: Dimensions) -> Shape {
+  reach = min((0.6 * size.side_width).clamp(15, 60), short_of_middle(size))
+  scale = min(1, min(size.side_width / 60, reach / 36))
+  edge = clearance(size) / 2
+  mirrored(size.side_width, [
+    at(0, 0),
+    at(edge, 7 * scale),
+    at(edge + 4 * scale, 11 * scale),
+    at(edge + 8 * scale, reach, radius: 4 * scale),
   ])
 }
 
-fn header_lining() -> Shape {
-  lining = glued(plain(face_width, 58), rectangle(10, 46, face_width - 10, 54))
-  Shape { ..lining, holes: [peg_hole(30, 20, 12)] }
+fn seal_ear(size: Dimensions) -> Shape {
+  reach = min((size.side_width * 7 / 15).clamp(12, 50), short_of_middle(size))
+  tapered(size.side_width, reach, 2 * clearance(size))
+}
+
+fn full_inner(size: Dimensions) -> Shape {
+  depth = size.side_width - 1.5 * clearance(size)
+  margin = min(8, depth / 5)
+  inner_flap(size, depth, margin, depth - margin)
+}
+
+fn short_inner(size: Dimensions) -> Shape {
+  depth = practical(24, size.side_width * 2 / 5, size)
+  inner_flap(size, depth, depth / 4, depth * 19 / 24)
+}
+
+fn inner_flap(size: Dimensions, depth: F64, glue_from: F64, glue_to: F64) -> Shape {
+  end = min(10, size.face_width / 6)
+  patch = rectangle(end, glue_from, size.face_width - end, glue_to)
+  glued(tapered(size.face_width, depth, clearance(size)), patch)
+}
+
+// A long slot with a notch above it, made larger all round by `extra`.
+fn peg_hole(size: Dimensions, extra: F64) -> Outline {
+  scale = min(1, size.face_width / 80)
+  end = size.face_width / 2 - 24 * scale - extra
+  symmetric(size.face_width, [
+    at(end, 14 - extra, radius: 5 * scale),
+    at(end, 24 + extra, radius: 5 * scale),
+    at(end + 17 * scale, 24 + extra),
+    at(end + 18 * scale, 24 + 8 * scale + extra, radius: 6 * scale),
+  ])
+}
+
+// Its foot is glued inside the back wall, so it narrows to pass between the sides.
+fn header_lining(size: Dimensions) -> Shape {
+  foot = practical(14, 0.45 * size.height, size)
+  (depth, inset) = (header_depth + foot, 1.5 * size.board)
+  end = min(10, size.face_width / 4)
+  hole = peg_hole(size, min(1, 2 * size.board))
+  Shape {
+    ..mirrored(size.face_width, [
+      at(0, 0),
+      at(0, header_depth - 8),
+      at(inset, header_depth - 2),
+      at(inset, depth),
+    ]),
+    holes: [hole.map(it => point(it.x, header_depth - it.y))],
+    glue: [rectangle(end, header_depth + foot / 7, size.face_width - end, depth - foot * 2 / 7)],
+  }
 }
 
 fn crash_major() -> Shape {

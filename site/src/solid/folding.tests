@@ -1,5 +1,6 @@
 import ../pattern/dimensions { dimensions_for, samples_of }
 import ../pattern/layout { laid_out, redrawn }
+import ../pattern/outlines { encloses }
 
 fn outline_in(style: Style, pose: Pose, panel: Panel) -> List<Spot> {
   folded(style, stock, pose, panel, laid_out(panel, stock).outline)
@@ -16,22 +17,32 @@ fn box_round(spots: [Spot]) -> (Spot, Spot) {
   (low, high)
 }
 
-test "at every size, a pattern folds up to her measurements" {
+table is_measured(panel: Panel) -> Bool {
+  :flap(:header, _, _) or :flap(:header_lining, _, _) => false
+  else => true
+}
+
+test "at every size, the walls fold up to her measurements, and no flap stands outside them" {
   style = each(redrawn)
+
+  // The model follows the middle of the board, so there's half a board more at each closed end.
+  ends = match style {
+    :sleeve => vec3(2.0, 0.0, 2.0)
+    :four_corner | :roll_end_tray => vec3(2.0, 2.0, 1.0)
+    else => vec3(2.0, 2.0, 2.0)
+  }
+
+  panels = panels_of(style).filter(panel => is_measured(panel))
   for sample in samples_of(style) {
     size = dimensions_for(style, sample)
-    (low, high) = box_round(panels_of(style).flat_map(panel => made_up(style, size, panel)))
-
-    // The model follows the middle of the board, so there's half a board more at each closed end.
-    ends = match style {
-      :sleeve => vec3(2.0, 0.0, 2.0)
-      :four_corner | :roll_end_tray => vec3(2.0, 2.0, 1.0)
-      else => vec3(2.0, 2.0, 2.0)
-    }
-
+    (low, high) =
+      box_round(panels.filter(it => it is :wall(_)).flat_map(it => made_up(style, size, it)))
     (width, depth, height) = (F64(sample.width), F64(sample.depth), F64(sample.height))
     expected = if is_tray(style) { vec3(depth, width, height) } else { vec3(width, height, depth) }
     expect (high - low + ends * (size.board / 2) - expected).length() < 0.001
+
+    (lowest, highest) = box_round(panels.flat_map(it => made_up(style, size, it)))
+    expect (low - lowest).max(highest - high).max_abs_component() < size.board / 2
   }
 }
 
@@ -70,4 +81,17 @@ test "folding starts flat, ends closed, and never stands still" {
   expect shapes[0].all(spot => spot.z == 0.0)
   expect pose_after(style, 1.0) == Pose {}
   for step in 1..=20 { expect shapes[step] != shapes[step - 1] }
+}
+
+test "a header's inner peg hole folds down behind the outer one, and is slightly larger" {
+  for sample in samples_of(:hang_tab) {
+    size = dimensions_for(:hang_tab, sample)
+    holes = [Flap.header, :header_lining].map(flap => {
+      panel = Panel.flap(flap, :second_face, :top)
+      folded(:hang_tab, size, Pose {}, panel, laid_out(panel, size).holes[0]).map(it => it.xy())
+    })
+
+    expect encloses(holes[1], holes[0])
+    expect holes[1].all(inner => holes[0].any(outer => (inner - outer).length() < 1.5))
+  }
 }
