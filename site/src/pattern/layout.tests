@@ -13,9 +13,7 @@ pub fn extent(panel: Panel, size: Dimensions) -> Point {
   (high - low).map(length => length.round_to(4))
 }
 
-pub const redrawn: List<Style> = [
-  :reverse_tuck, :straight_tuck, :hang_tab, :tuck_and_seal, :full_seal, :economy_seal, :sleeve,
-]
+pub const redrawn = Style.all.filter(style => Int(style) <= Int(Style.sleeve))
 
 fn every_size(style: Style) -> List<Dimensions> {
   if redrawn.has(style) { [stock] + sizes_of(style) } else { [stock] }

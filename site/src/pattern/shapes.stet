@@ -1,6 +1,6 @@
 // The shape of each flap, in millimeters. Here x runs along the hinge, and y goes out from it.
 import ./dimensions { Dimensions, stock }
-import ./outlines { Corner, Outline, at, point, rectangle, symmetric, through }
+import ./outlines { Corner, Outline, Point, at, point, rectangle, symmetric, through }
 import ./panels { Flap }
 
 // The flaps that use these only suit the stock size so far.
@@ -10,7 +10,6 @@ const height = stock.height
 pub const hood_depth = 34.0
 
 const header_depth = 44.0
-const roof_depth = 50.0
 const rim_depth = 5.0
 
 pub data Shape {
@@ -41,7 +40,7 @@ pub fn hinge_distance(flap: Flap, size: Dimensions) -> F64 {
     :tuck | :rim => size.side_width
     :header_lining => header_depth
     :snap_tongue => size.side_width / 2
-    :handle => roof_depth
+    :handle => roof_depth(size)
     :inner_wall => size.side_width + rim_depth
     else => 0
   }
@@ -55,18 +54,18 @@ pub fn shape_of(flap: Flap, size: Dimensions) -> Shape {
     :dust_flap => dust_flap(size)
     :header => Shape { ..plain(size.face_width, header_depth), holes: [peg_hole(size, 0)] }
     :header_lining => header_lining(size)
-    :snap_socket => face_flap([at(0, 0), at(1, 46), at(36, 46, radius: 5), at(36, 30)])
-    :snap_side => cut([at(0, 0), at(30, 36), at(30, 50, radius: 7), at(58, 50), at(60, 0)])
-    :snap_cover => tapered(face_width, side_width / 2, 37)
-    :snap_tongue => face_flap([at(37, 0), at(38, 16, radius: 8)])
-    :crash_major => crash_major()
-    :crash_minor => cut([at(0, 0), at(30, 30), at(50, 30), at(60, 0)])
+    :snap_socket => snap_socket(size)
+    :snap_side => snap_side(size)
+    :snap_cover => tapered(size.face_width, size.side_width / 2, tongue_inset(size))
+    :snap_tongue => snap_tongue(size)
+    :crash_major => crash_major(size)
+    :crash_minor => crash_minor(size)
     :seal_ear => seal_ear(size)
     :full_inner => full_inner(size)
     :short_inner => short_inner(size)
-    :roof => tapered(face_width, roof_depth, 13)
-    :handle => handle()
-    :gable_end => gable_end()
+    :roof => tapered(size.face_width, roof_depth(size), roof_taper(size))
+    :handle => handle(size)
+    :gable_end => gable_end(size)
     :creased_wall => creased_wall()
     :glued_tab => corner_tab(side_width, 34)
     :hood_wall => hood_wall()
@@ -195,26 +194,116 @@ fn header_lining(size: Dimensions) -> Shape {
   }
 }
 
-fn crash_major() -> Shape {
-  hook = [at(0, 0), at(3, 42), at(58, 42, radius: 4), at(70, 30)]
-  glue_tab = [at(110, 30), at(116, 44, radius: 4), at(136, 44, radius: 4), at(136, 10), at(140, 0)]
+// How far a locked floor's long flaps reach past its middle.
+fn floor_lap(size: Dimensions) -> F64 { practical(16, size.side_width / 3, size) }
+
+// How far a snap lock's notch is from each side wall.
+fn notch_inset(size: Dimensions) -> F64 { min(0.6 * size.side_width, 0.3 * size.face_width) }
+
+fn tongue_inset(size: Dimensions) -> F64 { notch_inset(size) + clearance(size) / 2 }
+
+fn snap_socket(size: Dimensions) -> Shape {
+  (middle, lap, notch) = (size.side_width / 2, floor_lap(size), notch_inset(size))
+  mirrored(size.face_width, [
+    at(0, 0),
+    at(clearance(size) / 2, middle + lap),
+    at(notch, middle + lap, radius: lap * 5 / 16),
+    at(notch, middle),
+  ])
+}
+
+// Its slanting edge ends at a corner of the notch, and its hook goes on into that.
+fn snap_side(size: Dimensions) -> Shape {
+  (middle, notch) = (size.side_width / 2, notch_inset(size))
+  hook = min(floor_lap(size) * 7 / 8, 0.4 * notch)
+  cut([
+    at(0, 0),
+    at(middle, notch),
+    at(middle, notch + hook, radius: hook / 2),
+    at(size.side_width - clearance(size), notch + hook),
+    at(size.side_width, 0),
+  ])
+}
+
+fn snap_tongue(size: Dimensions) -> Shape {
+  (root, lap) = (tongue_inset(size), floor_lap(size))
+  radius = min(lap / 2, size.face_width / 12)
+  mirrored(size.face_width, [at(root, 0), at(root + clearance(size) / 2, lap, radius: radius)])
+}
+
+// The two major flaps hook together at the center of the floor.
+fn crash_major(size: Dimensions) -> Shape {
+  (width, middle) = (size.face_width, size.side_width / 2)
+  scale = min(floor_lap(size) / 16, size.side_width / 60)
+  gap = max(4 * scale, size.board)
+  (crease_end, edge) = (width - middle, width - gap)
   Shape {
-    outline: through(hook[..] + glue_tab),
-    creases: [[point(140, 0), point(110, 30)]],
-    glue: [through([at(116, 30), at(120, 40), at(132, 40), at(132, 14)])],
+    outline: through([
+      at(0, 0),
+      at(0.75 * gap, middle + 12 * scale),
+      at(width / 2 - 12 * scale, middle + 12 * scale, radius: 4 * scale),
+      at(width / 2, middle),
+      at(crease_end, middle),
+      at(crease_end + 6 * scale, middle + 14 * scale, radius: 4 * scale),
+      at(edge, middle + 14 * scale, radius: 4 * scale),
+      at(edge, 2.5 * gap),
+      at(width, 0),
+    ]),
+    creases: [[point(width, 0), point(crease_end, middle)]],
+    glue: [
+      [
+        point(crease_end + 6 * scale, middle),
+        point(crease_end + 10 * scale, middle + 10 * scale),
+        point(edge - 4 * scale, middle + 10 * scale),
+        point(edge - 4 * scale, gap + 10 * scale),
+      ],
+    ],
   }
 }
 
-fn handle() -> Shape {
-  hook = [at(13, 0), at(5, 15, radius: 6), at(22, 15), at(26, 9)]
+fn crash_minor(size: Dimensions) -> Shape {
+  (width, middle) = (size.side_width, size.side_width / 2)
+  cut([at(0, 0), at(middle, middle), at(width * 5 / 6, middle), at(width, 0)])
+}
+
+pub fn roof_depth(size: Dimensions) -> F64 { size.side_width * 5 / 6 }
+
+// How far the ridge stops short of each side. It leaves room for the hand hole and the hooks.
+pub fn roof_taper(size: Dimensions) -> F64 {
+  min(size.side_width * 13 / 60, (size.face_width - hand_hole(size).x) / 2 - 25)
+}
+
+// The stock pattern is only a picture, so its hole needn't take a hand.
+fn hand_hole(size: Dimensions) -> Point {
+  if size == stock { point(48, 16) } else { point(min(90, size.face_width - 66), 25) }
+}
+
+fn handle(size: Dimensions) -> Shape {
+  (end, hole) = (roof_taper(size), hand_hole(size))
+  hole_left = (size.face_width - hole.x) / 2
   Shape {
-    ..face_flap(hook[..] + [at(34, 42, radius: 12)]),
-    holes: [rectangle(46, 12, 94, 28, radius: 8)],
+    ..mirrored(size.face_width, [
+      at(end, 0),
+      at(max(0, end - 8), 15, radius: min(6, end)),
+      at(end + 9, 15),
+      at(end + 13, 9),
+      at(min(end + 21, hole_left - 12), 26 + hole.y, radius: 12),
+    ]),
+    holes: [rectangle(hole_left, 12, hole_left + hole.x, 12 + hole.y, radius: hole.y / 2)],
   }
 }
 
-fn gable_end() -> Shape {
-  Shape { ..side_flap([at(0, 0), at(22, 72, radius: 8)]), holes: [rectangle(28, 40, 32, 60)] }
+// It leans on the end of the roof, and its slot starts just below the ridge, to take both hooks.
+fn gable_end(size: Dimensions) -> Shape {
+  middle = size.side_width / 2
+  rise = (roof_depth(size).powi(2) - (middle - size.board / 2).powi(2)).sqrt()
+  ridge = rise.hypot(roof_taper(size)).round()
+  half_slot = max(clearance(size), 1.25 * size.board)
+  half_tip = min(max(8, 4 * half_slot), 0.7 * middle)
+  Shape {
+    ..mirrored(size.side_width, [at(0, 0), at(middle - half_tip, ridge + 30, radius: half_tip)]),
+    holes: [rectangle(middle - half_slot, ridge - 2, middle + half_slot, ridge + 18)],
+  }
 }
 
 fn creased_wall() -> Shape {

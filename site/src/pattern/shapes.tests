@@ -1,6 +1,6 @@
 import ../rules/styles { Style }
 import ./dimensions { sized, sizes_of }
-import ./outlines { bounds }
+import ./outlines { bounds, hair }
 
 // How far the flap goes out from its hinge.
 fn reach_of(flap: Flap, size: Dimensions) -> F64 { bounds(shape_of(flap, size).outline).1.y }
@@ -24,7 +24,12 @@ test "a tuck has a slit at each end, which the dust flaps reach past" {
 }
 
 test "flaps that fold in from the two sides don't collide" {
-  (style, flap) = each((Style.reverse_tuck, Flap.dust_flap), (Style.full_seal, Flap.seal_ear))
+  (style, flap) = each(
+    (Style.reverse_tuck, Flap.dust_flap),
+    (Style.full_seal, Flap.seal_ear),
+    (Style.snap_lock, Flap.snap_side),
+    (Style.crash_lock, Flap.crash_minor),
+  )
   for size in sizes_of(style) { expect 5 < reach_of(flap, size) <= size.face_width / 2 }
 }
 
@@ -34,5 +39,22 @@ test "a full inner flap stops just short of the far fold, and an economy one bef
   for size in sizes_of(:full_seal) {
     expect size.board <= size.side_width - reach_of(:full_inner, size) < 5
     expect 5 <= reach_of(:short_inner, size) < size.side_width / 2
+  }
+}
+
+test "a crash lock's crease leaves its corner at 45°, with glue only beyond it" {
+  for size in sizes_of(:crash_lock) + [sized(:crash_lock, "120", "60", "180", "0.4")] {
+    shape = shape_of(:crash_major, size)
+    [[corner, end]] = shape.creases else panic("it has one crease")
+    expect corner == point(size.face_width, 0) and (corner.x - end.x).is_near(end.y, hair)
+    expect shape.outline.has(end) and shape.glue[0].all(it => it.y > corner.x - it.x)
+  }
+}
+
+test "a gable's roof is longer than half the depth, and its hand hole takes three fingers or more" {
+  for size in sizes_of(:gable) {
+    expect reach_of(:roof, size) > size.side_width / 2
+    (low, high) = bounds(shape_of(:handle, size).holes[0])
+    expect 50 < high.x - low.x < 90 + hair and (high.y - low.y).is_near(25, hair)
   }
 }

@@ -5,6 +5,7 @@ import ../pattern/dimensions { Dimensions, stock }
 import ../pattern/layout { hinge_of, parent_of }
 import ../pattern/outlines { Outline }
 import ../pattern/panels { Flap, Panel, panels_of }
+import ../pattern/shapes { roof_depth, roof_taper }
 import ../rules/styles { Style }
 import ../rules/traits { is_tray }
 
@@ -46,14 +47,32 @@ table flap_fold(flap: Flap) -> Fold {
   // These two slope inward, so that each one's tip hooks behind the other.
   :crash_major                              => fold(0, degrees: 92, layer: 1)
   :crash_minor or :rim                      => fold(1)
-  :handle                                   => fold(0, degrees: -36)
-  :roof                                     => fold(1, degrees: 36)
-  :gable_end                                => fold(2, degrees: 17)
+  // These three get their angles from `angle_of`.
+  :handle                                   => fold(0)
+  :roof                                     => fold(1)
+  :gable_end                                => fold(2)
   :creased_wall or :outer_wall              => fold(0)
   :hood_wall                                => fold(0, layer: -2)
   :hood_tab                                 => fold(0, layer: -1)
   :loose_tab                                => fold(0, layer: 3)
   :lid_wing                                 => fold(0, layer: 11)
+}
+
+// In radians. A roof leans in until its two handles meet, and its ears until they rest on it.
+fn angle_of(panel: Panel, size: Dimensions) -> F64 {
+  match panel {
+    :flap(:roof, _, _) => roof_lean(size)
+    :flap(:handle, _, _) => -roof_lean(size)
+    :flap(:gable_end, _, _) => {
+      rise = roof_depth(size) * roof_lean(size).cos()
+      (roof_taper(size) - layer_spacing(size)).atan2(rise)
+    }
+    else => F64(fold_of(panel).degrees).to_radians()
+  }
+}
+
+fn roof_lean(size: Dimensions) -> F64 {
+  ((size.side_width / 2 - layer_spacing(size)) / roof_depth(size)).asin()
 }
 
 fn phase_of(style: Style, panel: Panel) -> Phase {
@@ -119,7 +138,7 @@ fn layer_spacing(size: Dimensions) -> F64 {
 
 fn turned(spots: [Spot], panel: Panel, size: Dimensions, progress: F64) -> List<Spot> {
   hinge = hinge_of(panel, size)
-  angle = (F64(fold_of(panel).degrees) * progress).to_radians()
+  angle = angle_of(panel, size) * progress
   inset = F64(fold_of(panel).layer) * layer_spacing(size) * progress
   (cosine, sine) = (angle.cos(), angle.sin())
   spots.map(spot => {

@@ -1,6 +1,8 @@
-import ../pattern/dimensions { dimensions_for, samples_of }
+import ../pattern/dimensions { dimensions_for, samples_of, sized, sizes_of }
 import ../pattern/layout { laid_out, redrawn }
-import ../pattern/outlines { encloses }
+import ../pattern/panels { Wall }
+import ../pattern/outlines { encloses, hair, is_inside, point }
+import ./facets { sides_of }
 
 fn outline_in(style: Style, pose: Pose, panel: Panel) -> List<Spot> {
   folded(style, stock, pose, panel, laid_out(panel, stock).outline)
@@ -19,6 +21,7 @@ fn box_round(spots: [Spot]) -> (Spot, Spot) {
 
 table is_measured(panel: Panel) -> Bool {
   :flap(:header, _, _) or :flap(:header_lining, _, _) => false
+  :flap(:roof, _, _) or :flap(:handle, _, _) or :flap(:gable_end, _, _) => false
   else => true
 }
 
@@ -84,8 +87,7 @@ test "folding starts flat, ends closed, and never stands still" {
 }
 
 test "a header's inner peg hole folds down behind the outer one, and is slightly larger" {
-  for sample in samples_of(:hang_tab) {
-    size = dimensions_for(:hang_tab, sample)
+  for size in sizes_of(:hang_tab) {
     holes = [Flap.header, :header_lining].map(flap => {
       panel = Panel.flap(flap, :second_face, :top)
       folded(:hang_tab, size, Pose {}, panel, laid_out(panel, size).holes[0]).map(it => it.xy())
@@ -93,5 +95,68 @@ test "a header's inner peg hole folds down behind the outer one, and is slightly
 
     expect encloses(holes[1], holes[0])
     expect holes[1].all(inner => holes[0].any(outer => (inner - outer).length() < 1.5))
+  }
+}
+
+// A bottom flap, as it's seen from under the shut carton.
+fn on_floor(style: Style, size: Dimensions, flap: Flap, wall: Wall) -> Outline {
+  made_up(style, size, :flap(flap, wall, :bottom)).map(spot => spot.xz())
+}
+
+fn has_corner(outline: Outline, x: F64, y: F64) -> Bool {
+  outline.any(corner => (corner - point(x, y)).length() < hair)
+}
+
+test "a snap lock's tongue and both of its hooks meet the notch, at half the depth" {
+  for size in sizes_of(:snap_lock) {
+    middle = size.side_width / 2
+    socket = on_floor(:snap_lock, size, :snap_socket, :second_face)
+    [left, right] = socket.filter(it => it.y.is_near(middle, hair)).map(it => it.x).sorted()
+      else panic("a notch has two corners")
+    tongue = on_floor(:snap_lock, size, :snap_tongue, :main_face)
+    expect tongue[0].y.is_near(middle, size.board / 2) and tongue[0].x - left < 2
+    expect tongue.all(it => left < it.x < right)
+    expect has_corner(on_floor(:snap_lock, size, :snap_cover, :main_face), tongue[0].x, middle)
+    expect has_corner(on_floor(:snap_lock, size, :snap_side, :left_side), left, middle)
+    expect has_corner(on_floor(:snap_lock, size, :snap_side, :right_side), right, middle)
+  }
+}
+
+test "at 120 by 60 by 180, the notch and the root of the tongue are 29.8 from their walls" {
+  size = sized(:snap_lock, "120", "60", "180", "0.4")
+  expect laid_out(:flap(:snap_tongue, :main_face, :bottom), size).outline[0].y
+    .is_near(179.6 + 29.8, hair)
+  expect has_corner(on_floor(:snap_lock, size, :snap_socket, :second_face), 35.76, 29.8)
+}
+
+test "all of a crash lock's glue lands on the minor flap beside it" {
+  (face, side) = each((Wall.main_face, Wall.right_side), (Wall.second_face, Wall.left_side))
+  for size in sizes_of(:crash_lock) {
+    major = Panel.flap(:crash_major, face, :bottom)
+    glue = folded(:crash_lock, size, Pose {}, major, laid_out(major, size).glue[0])
+    expect encloses(on_floor(:crash_lock, size, :crash_minor, side), glue.map(spot => spot.xz()))
+  }
+}
+
+test "a gable's handles meet, and their hooks pass through the ears' slots" {
+  (face, side) = (each(Wall.main_face, :second_face), each(Wall.left_side, :right_side))
+  for size in sizes_of(:gable) {
+    handle = made_up(:gable, size, :flap(:handle, face, :top))
+    expect handle.all(spot => spot.z.is_near(size.side_width / 2, size.board))
+
+    // These are the places on the sheet where the handle's edge goes through the ear's plane.
+    ear = Panel.flap(:gable_end, side, :top)
+    axes = folded(:gable, size, Pose {}, ear, [point(0, 0), point(1, 0), point(0, 1)])
+    (across, down) = (axes[1] - axes[0], axes[2] - axes[0])
+    crossings = sides_of(handle.map(spot => spot - axes[0])).filter_map(((from, to)) => {
+      (start, end) = (from.dot(across.cross(down)), to.dot(across.cross(down)))
+      if (start < 0) == (end < 0) { return none }
+      spot = from.mix(to, start / (start - end))
+      some(point(spot.dot(across), spot.dot(down)))
+    })
+
+    shape = laid_out(ear, size)
+    expect crossings.count(spot => is_inside(spot, shape.outline)) == 2
+    expect crossings.count(spot => is_inside(spot, shape.holes[0])) == 2
   }
 }
