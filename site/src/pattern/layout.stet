@@ -2,17 +2,17 @@
 import ./dimensions { Dimensions }
 import ./outlines { Outline, Point, point }
 import ./panels { Edge, Flap, Panel, Wall }
-import ./shapes { Shape, hinge_distance, hood_depth, inner_neighbor }
+import ./shapes { Shape, hinge_distance, hood_depth, inner_neighbor, second_face_width }
 
 // The line that a panel turns on, as a point on it and two directions.
 pub data Hinge { origin: Point, along: Point, outward: Point }
 
 // A wall's left edge and its width.
 fn span(wall: Wall, size: Dimensions) -> (F64, F64) {
-  (face, side) = (size.face_width, size.side_width)
+  (face, side, back) = (size.face_width, size.side_width, second_face_width(size))
   match wall {
-    :hood_front => (-side - face - hood_depth, hood_depth)
-    :second_face => (-side - face, face)
+    :hood_front => (-side - back - hood_depth(size), hood_depth(size))
+    :second_face => (-side - back, back)
     :left_side => (-side, side)
     :main_face => (0, face)
     :right_side => (face, side)
@@ -53,9 +53,10 @@ fn flap_hinge(flap: Flap, wall: Wall, edge: Edge, size: Dimensions) -> Hinge {
   // The two sides' flaps mirror each other, except that a crash lock's two halves are the same.
   is_mirrored = wall == :right_side and flap != :crash_minor
   (x, direction) = if is_mirrored { (left + width, -1.0) } else { (left, 1.0) }
+  overhang = if wall is :second_face | :hood_front { size.lid_overhang } else { 0.0 }
   (start, along, outward) = match edge {
-    :top => (point(x, 0), point(direction, 0), point(0, -1))
-    :bottom => (point(x, size.height), point(direction, 0), point(0, 1))
+    :top => (point(x, -overhang), point(direction, 0), point(0, -1))
+    :bottom => (point(x, size.height + overhang), point(direction, 0), point(0, 1))
     :left => (point(left, 0), point(0, 1), point(-1, 0))
   }
 
@@ -70,6 +71,8 @@ fn Hinge.place(self, outline: Outline) -> Outline {
 pub fn laid_out(panel: Panel, size: Dimensions) -> Shape {
   hinge = hinge_of(panel, size)
   shape = match panel {
+    :wall(:hood_front) => shapes.hood_front(size)
+    :wall(:second_face) => shapes.second_face(size)
     :wall(wall) => shapes.plain(size.height, span(wall, size).1)
     :flap(flap, _, _) => shapes.shape_of(flap, size)
   }

@@ -3,21 +3,17 @@ import ./dimensions { sized, sizes_of, stock }
 import ./outlines { do_cross, encloses, is_on_edge }
 import ./panels { panels_of }
 
-pub fn bounds(panel: Panel, size: Dimensions) -> (Point, Point) {
+fn bounds(panel: Panel, size: Dimensions) -> (Point, Point) {
   outlines.bounds(laid_out(panel, size).outline)
 }
 
 // How wide and high the panel is on the sheet.
-pub fn extent(panel: Panel, size: Dimensions) -> Point {
+fn extent(panel: Panel, size: Dimensions) -> Point {
   (low, high) = bounds(panel, size)
   (high - low).map(length => length.round_to(4))
 }
 
-pub const redrawn = Style.all.filter(style => Int(style) <= Int(Style.sleeve))
-
-fn every_size(style: Style) -> List<Dimensions> {
-  if redrawn.has(style) { [stock] + sizes_of(style) } else { [stock] }
-}
+fn every_size(style: Style) -> List<Dimensions> { [stock] + sizes_of(style) }
 
 test "every pattern is one piece, with each hinge on the edge of a panel that's there" {
   style = each(Style.all)
@@ -70,4 +66,30 @@ test "a sleeve's walls are a board narrower than she measured, and just as high"
   expect [Wall.second_face, :left_side, :main_face, :right_side].map(
     wall => extent(:wall(wall), size)
   ) == [point(99.5, 60), point(39.5, 60), point(99.5, 60), point(39.5, 60)]
+}
+
+test "a four-corner tray's walls lose half a board, and the 45° creases are along its Depth" {
+  size = sized(:four_corner, "200", "150", "40", "1")
+  creased = Panel.flap(:creased_wall, :main_face, :top)
+  expect extent(:wall(:main_face), size) == point(149, 199)
+  expect extent(:wall(:left_side), size) == point(39.5, 199)
+  expect extent(creased, size) == point(149, 39.5)
+  expect laid_out(creased, size).creases
+    == [[point(0, 0), point(39.5, -39.5)], [point(149, 0), point(109.5, -39.5)]]
+}
+
+test "a roll-end tray's inner walls are a board shorter than its outer ones" {
+  size = sized(:roll_end_tray, "200", "150", "40", "2")
+  expect extent(:wall(:main_face), size) == point(148, 198)
+  expect extent(:flap(:outer_wall, :main_face, :top), size) == point(148, 39)
+  expect extent(:flap(:rim, :main_face, :top), size).y == 4
+  inner = laid_out(:flap(:inner_wall, :main_face, :top), size).outline
+  expect inner[0] - inner[1] == point(0, 37)
+}
+
+test "a six-corner lid is wider than its tray by two boards and a little more" {
+  for size in sizes_of(:six_corner) {
+    extra = extent(:wall(:second_face), size) - extent(:wall(:main_face), size)
+    expect 0.2 < extra.y - 2 * size.board < 1.5 and 0.1 < extra.x - size.board < 1
+  }
 }

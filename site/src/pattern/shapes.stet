@@ -1,16 +1,9 @@
 // The shape of each flap, in millimeters. Here x runs along the hinge, and y goes out from it.
-import ./dimensions { Dimensions, stock }
+import ./dimensions { Dimensions, rim_depth, stock }
 import ./outlines { Corner, Outline, Point, at, point, rectangle, symmetric, through }
 import ./panels { Flap }
 
-// The flaps that use these only suit the stock size so far.
-const face_width = stock.face_width
-const side_width = stock.side_width
-const height = stock.height
-pub const hood_depth = 34.0
-
 const header_depth = 44.0
-const rim_depth = 5.0
 
 pub data Shape {
   // The cut edge, from one end of the hinge round to the other.
@@ -41,7 +34,7 @@ pub fn hinge_distance(flap: Flap, size: Dimensions) -> F64 {
     :header_lining => header_depth
     :snap_tongue => size.side_width / 2
     :handle => roof_depth(size)
-    :inner_wall => size.side_width + rim_depth
+    :inner_wall => size.side_width + rim_depth(size)
     else => 0
   }
 }
@@ -66,16 +59,16 @@ pub fn shape_of(flap: Flap, size: Dimensions) -> Shape {
     :roof => tapered(size.face_width, roof_depth(size), roof_taper(size))
     :handle => handle(size)
     :gable_end => gable_end(size)
-    :creased_wall => creased_wall()
-    :glued_tab => corner_tab(side_width, 34)
-    :hood_wall => hood_wall()
-    :hood_tab => corner_tab(hood_depth, 20)
-    :outer_wall => outer_wall()
-    :rim => tapered(face_width, rim_depth, 2)
-    :inner_wall => inner_wall()
-    :loose_tab => side_flap([at(2, 0), at(4, 52, radius: 4)])
-    :lid_wing => face_flap([at(4, 0), at(22, 42, radius: 14)])
-    :front_tuck => Shape { outline: symmetric(height, [at(7, 0), at(8, 42, radius: 20)]) }
+    :creased_wall => creased_wall(size)
+    :glued_tab => corner_tab(size.side_width, practical(34, 0.6 * size.side_width, size))
+    :hood_wall => hood_wall(size)
+    :hood_tab => corner_tab(hood_depth(size), practical(20, 0.6 * hood_depth(size), size))
+    :outer_wall => outer_wall(size)
+    :rim => tapered(size.face_width, rim_depth(size), clearance(size))
+    :inner_wall => inner_wall(size)
+    :loose_tab => loose_tab(size)
+    :lid_wing => lid_wing(size)
+    :front_tuck => front_tuck(size)
   }
 }
 
@@ -88,10 +81,6 @@ fn tapered(width: F64, depth: F64, taper: F64) -> Shape {
 fn cut(corners: [Corner]) -> Shape { Shape { outline: through(corners) } }
 
 fn mirrored(width: F64, half: [Corner]) -> Shape { Shape { outline: symmetric(width, half) } }
-
-fn face_flap(half: [Corner]) -> Shape { Shape { outline: symmetric(face_width, half) } }
-
-fn side_flap(half: [Corner]) -> Shape { Shape { outline: symmetric(side_width, half) } }
 
 fn glued(shape: Shape, patch: Outline) -> Shape { Shape { ..shape, glue: [patch] } }
 
@@ -306,38 +295,100 @@ fn gable_end(size: Dimensions) -> Shape {
   }
 }
 
-fn creased_wall() -> Shape {
+fn creased_wall(size: Dimensions) -> Shape {
+  (width, depth) = (size.face_width, size.side_width)
   Shape {
-    ..plain(face_width, side_width),
-    creases: [[point(0, 0), point(60, 60)], [point(140, 0), point(80, 60)]],
+    ..plain(width, depth),
+    creases: [[point(0, 0), point(depth, depth)], [point(width, 0), point(width - depth, depth)]],
   }
 }
 
 // It's cut back at 45°, so that it's only glued to the part of the next wall above the crease.
 fn corner_tab(width: F64, depth: F64) -> Shape {
-  tab = cut([at(0, 0), at(2, depth), at(width - depth - 2, depth), at(width, 0)])
-  glued(tab, through([
-    at(4, 4),
-    at(5, depth - 4),
-    at(width - depth - 3, depth - 4),
-    at(width - 10, 4),
-  ]))
+  scale = min(1, width / 34)
+  tip = width - depth
+  tab = cut([at(0, 0), at(2 * scale, depth), at(tip - 2 * scale, depth), at(width, 0)])
+  glued(tab, [
+    point(4 * scale, 4 * scale),
+    point(5 * scale, depth - 4 * scale),
+    point(tip - 3 * scale, depth - 4 * scale),
+    point(width - 10 * scale, 4 * scale),
+  ])
 }
 
-fn hood_wall() -> Shape {
+// A lid that closes outside the end walls has to reach past the front wall too.
+pub fn second_face_width(size: Dimensions) -> F64 { size.face_width + max(0, size.lid_overhang) }
+
+// A tube's back, or a tray's lid. It's only hinged where it touches the wall beside it.
+pub fn second_face(size: Dimensions) -> Shape {
+  (end, depth) = (-size.lid_overhang, second_face_width(size))
+  half: List<Corner> = [at(end, 0), at(end, depth)]
+  mirrored(size.height, if end < 0 { [at(0, 0)] + half } else { half })
+}
+
+pub fn hood_depth(size: Dimensions) -> F64 { practical(34, 0.8 * size.side_width, size) }
+
+pub fn hood_front(size: Dimensions) -> Shape {
+  mirrored(size.height, [at(-size.lid_overhang, 0), at(-size.lid_overhang, hood_depth(size))])
+}
+
+fn hood_wall(size: Dimensions) -> Shape {
+  (width, depth) = (second_face_width(size), hood_depth(size))
+  scale = depth / 34
   Shape {
-    ..cut([at(0, 0), at(0, hood_depth), at(126, hood_depth, radius: 6), at(140, 0)]),
-    creases: [[point(0, 0), point(hood_depth, hood_depth)]],
+    ..cut([at(0, 0), at(0, depth), at(width - 14 * scale, depth, radius: 6 * scale), at(width, 0)]),
+    creases: [[point(0, 0), point(depth, depth)]],
   }
 }
 
-fn outer_wall() -> Shape {
-  Shape {
-    ..plain(face_width, side_width),
-    slots: [rectangle(27, -7, 53, -3), rectangle(87, -7, 113, -3)],
-  }
+// How far the middle of each locking tab is from its end of the wall, and the tab's scale.
+fn foot_of(size: Dimensions) -> (F64, F64) {
+  (size.face_width * 2 / 7, min(2, size.face_width / 140))
 }
 
-fn inner_wall() -> Shape {
-  face_flap([at(2, 0), at(2, 54), at(28, 54), at(30, 59), at(50, 59), at(52, 54)])
+// Its slots are in the base, just under the inner wall.
+fn outer_wall(size: Dimensions) -> Shape {
+  (foot, scale) = foot_of(size)
+  rim = rim_depth(size)
+  slots = [foot, size.face_width - foot].map(
+    x => rectangle(x - 13 * scale, -1.4 * rim, x + 13 * scale, -0.6 * rim)
+  )
+  Shape { ..plain(size.face_width, size.side_width), slots }
+}
+
+fn inner_wall(size: Dimensions) -> Shape {
+  (foot, scale) = foot_of(size)
+  depth = if size == stock { 54.0 } else { size.side_width - size.board }
+  tip = depth + rim_depth(size) - size.board / 2
+  mirrored(size.face_width, [
+    at(clearance(size), 0),
+    at(clearance(size), depth),
+    at(foot - 12 * scale, depth),
+    at(foot - 10 * scale, tip),
+    at(foot + 10 * scale, tip),
+    at(foot + 12 * scale, depth),
+  ])
+}
+
+fn loose_tab(size: Dimensions) -> Shape {
+  gap = clearance(size)
+  reach = practical(52, short_of_middle(size), size)
+  mirrored(size.side_width, [at(gap, 0), at(2 * gap, reach, radius: 2 * gap)])
+}
+
+// How far a mailer's wings and tuck go down into it.
+fn lid_flap_depth(size: Dimensions) -> F64 { practical(42, 0.75 * size.side_width, size) }
+
+fn lid_wing(size: Dimensions) -> Shape {
+  (root, depth) = (2 * clearance(size), lid_flap_depth(size))
+  slope = min(depth * 3 / 7, size.face_width / 7)
+  mirrored(size.face_width, [at(root, 0), at(root + slope, depth, radius: slope * 7 / 9)])
+}
+
+// It goes between the rolled walls, and is no wider than its lid.
+fn front_tuck(size: Dimensions) -> Shape {
+  root = max(rim_depth(size) + clearance(size), -size.lid_overhang)
+  (tip, depth) = (root + clearance(size) / 2, lid_flap_depth(size))
+  radius = min(depth * 10 / 21, (size.height - 2 * tip) / 3)
+  mirrored(size.height, [at(root, 0), at(tip, depth, radius: radius)])
 }

@@ -29,6 +29,9 @@ test "flaps that fold in from the two sides don't collide" {
     (Style.full_seal, Flap.seal_ear),
     (Style.snap_lock, Flap.snap_side),
     (Style.crash_lock, Flap.crash_minor),
+    (Style.four_corner, Flap.glued_tab),
+    (Style.roll_end_tray, Flap.loose_tab),
+    (Style.mailer, Flap.loose_tab),
   )
   for size in sizes_of(style) { expect 5 < reach_of(flap, size) <= size.face_width / 2 }
 }

@@ -136,10 +136,15 @@ fn layer_spacing(size: Dimensions) -> F64 {
   if size == stock { 0.6 } else { size.board / 2 }
 }
 
+fn inset_of(panel: Panel, size: Dimensions) -> F64 {
+  is_cut_to_clear = panel is :flap(:lid_wing, _, _) and size.lid_overhang < 0
+  if is_cut_to_clear { 0 } else { F64(fold_of(panel).layer) * layer_spacing(size) }
+}
+
 fn turned(spots: [Spot], panel: Panel, size: Dimensions, progress: F64) -> List<Spot> {
   hinge = hinge_of(panel, size)
   angle = angle_of(panel, size) * progress
-  inset = F64(fold_of(panel).layer) * layer_spacing(size) * progress
+  inset = inset_of(panel, size) * progress
   (cosine, sine) = (angle.cos(), angle.sin())
   spots.map(spot => {
     out = (spot.xy() - hinge.origin).dot(hinge.outward)

@@ -1,6 +1,6 @@
 import ../pattern/dimensions { dimensions_for, samples_of, sized, sizes_of }
-import ../pattern/layout { laid_out, redrawn }
-import ../pattern/panels { Wall }
+import ../pattern/layout { laid_out }
+import ../pattern/panels { Edge, Wall }
 import ../pattern/outlines { encloses, hair, is_inside, point }
 import ./facets { sides_of }
 
@@ -19,14 +19,14 @@ fn box_round(spots: [Spot]) -> (Spot, Spot) {
   (low, high)
 }
 
-table is_measured(panel: Panel) -> Bool {
-  :flap(:header, _, _) or :flap(:header_lining, _, _) => false
-  :flap(:roof, _, _) or :flap(:handle, _, _) or :flap(:gable_end, _, _) => false
-  else => true
+// Height leaves out a header or a roof. A hood and the locking tabs have tests of their own.
+fn is_measured(style: Style, panel: Panel) -> Bool {
+  panel is not :flap(:header | :header_lining | :roof | :handle | :gable_end | :inner_wall, _, _)
+    and not (style == :six_corner and tray_phase(panel) == :top)
 }
 
 test "at every size, the walls fold up to her measurements, and no flap stands outside them" {
-  style = each(redrawn)
+  style = each(Style.all)
 
   // The model follows the middle of the board, so there's half a board more at each closed end.
   ends = match style {
@@ -35,7 +35,7 @@ test "at every size, the walls fold up to her measurements, and no flap stands o
     else => vec3(2.0, 2.0, 2.0)
   }
 
-  panels = panels_of(style).filter(panel => is_measured(panel))
+  panels = panels_of(style).filter(panel => is_measured(style, panel))
   for sample in samples_of(style) {
     size = dimensions_for(style, sample)
     (low, high) =
@@ -158,5 +158,78 @@ test "a gable's handles meet, and their hooks pass through the ears' slots" {
     shape = laid_out(ear, size)
     expect crossings.count(spot => is_inside(spot, shape.outline)) == 2
     expect crossings.count(spot => is_inside(spot, shape.holes[0])) == 2
+  }
+}
+
+test "a six-corner lid shuts at her Height, with its three walls outside the tray's" {
+  for size in sizes_of(:six_corner) {
+    expect made_up(:six_corner, size, :wall(:second_face))
+      .all(it => it.z.is_near(size.side_width, hair))
+    expect made_up(:six_corner, size, :wall(:hood_front))
+      .all(it => it.x > size.face_width + size.board and it.z > 0)
+    expect made_up(:six_corner, size, :flap(:hood_wall, :second_face, :top))
+      .all(it => it.y < -size.board)
+    expect made_up(:six_corner, size, :flap(:hood_wall, :second_face, :bottom))
+      .all(it => it.y > size.height + size.board)
+  }
+}
+
+test "a corner tab's glue lands only on the triangle above the slanting crease" {
+  edge = each(Edge.top, :bottom)
+  (style, tab, wall) = each(
+    (
+      Style.four_corner,
+      Panel.flap(:glued_tab, :left_side, edge),
+      Panel.flap(:creased_wall, :main_face, edge),
+    ),
+    (
+      Style.six_corner,
+      Panel.flap(:glued_tab, :right_side, edge),
+      Panel.flap(:creased_wall, :main_face, edge),
+    ),
+    (
+      Style.six_corner,
+      Panel.flap(:hood_tab, :hood_front, edge),
+      Panel.flap(:hood_wall, :second_face, edge),
+    ),
+  )
+  for size in sizes_of(style) {
+    glue = folded(style, size, Pose {}, tab, laid_out(tab, size).glue[0]).map(it => it.xz())
+    expect laid_out(wall, size).creases.any(crease => {
+      triangle = crease + [point(crease[0].x, crease[1].y)]
+      encloses(folded(style, size, Pose {}, wall, triangle).map(it => it.xz()), glue)
+    })
+  }
+}
+
+test "each of a rolled wall's locking tabs ends up in its slot" {
+  (style, edge) = (each(Style.roll_end_tray, :mailer), each(Edge.top, :bottom))
+  for size in sizes_of(style) + [sized(style, "200", "150", "40", "2")] {
+    wall = made_up(style, size, :flap(:inner_wall, :main_face, edge))
+    tips = wall.filter(spot => spot.z < hair - size.board / 2).map(spot => spot.xy())
+    slots = laid_out(:flap(:outer_wall, :main_face, edge), size).slots
+    expect tips.size == 4 and slots.size == 2
+    expect wall.all(it => 0 < it.x < size.face_width and it.z < size.side_width + hair)
+
+    // A tab is flush with the underside, unless the board is too thin for that to hold.
+    proud = max(0, 1 - size.board)
+    expect box_round(wall).0.z.is_near(-size.board / 2 - proud, hair)
+    half = point(0, size.board / 2)
+    for slot in slots {
+      expect tips.count(tip => is_inside(tip - half, slot) and is_inside(tip + half, slot)) == 2
+    }
+  }
+}
+
+test "a corner tab is trapped in the roll, and a mailer's wings and tuck clear that" {
+  for size in sizes_of(:mailer) {
+    inner = made_up(:mailer, size, :flap(:inner_wall, :main_face, :top))[0].y
+    expect inner > 2 * size.board - hair
+    expect made_up(:mailer, size, :flap(:loose_tab, :left_side, :top)).all(it => 0 < it.y < inner)
+    clear = inner + size.board
+    for panel in panels_of(:mailer) {
+      if panel is not :flap(_, :second_face, _) { continue }
+      expect made_up(:mailer, size, panel).all(it => clear < it.y < size.height - clear)
+    }
   }
 }
