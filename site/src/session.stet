@@ -5,6 +5,7 @@ import ./address { read_measurements, read_sample, write_answers, write_checks, 
 import ./rules/cards { card_at }
 import ./rules/checks { Check, Sample }
 import ./rules/key { Answer }
+import ./rules/measurements { Measurements }
 import ./rules/questions { Question, Sign }
 import ./rules/styles { Style }
 
@@ -73,6 +74,13 @@ pub fn change(answer: Answer) {
 pub fn set_check(sign: Sign, check: Check?) {
   var next = copy @sample
   next.set_check(sign, check)
+  step_to(next)
+}
+
+pub fn set_measurements(size: Measurements?) { step_to(@sample.with_measurements(size)) }
+
+// Stays on the same plate, as a step that Back takes back.
+fn step_to(next: Sample) {
   if next == @sample { return }
   link = key_link(next)
   router.step(if @browsing is some(style) { "{link}&plate={style.name}" } else { link })

@@ -109,6 +109,16 @@ pub fn Sample.is_change_of(self, before: Sample) -> Bool {
   @notebook.is_change_of(before.notebook) and before.with_answers(@notebook) == self
 }
 
+// The measurements that this style's plate is drawn at. With none, it's at stock size.
+pub fn Sample.size_on_plate(self, style: Style) -> Measurements? {
+  claim result is none or result == @measurements
+  claim (result is not none) == (is_named(@notebook.answers, style)
+    and @measurements is some(size) and size.problems_for(style).is_empty())
+
+  size = try @measurements
+  if is_named(@notebook.answers, style) and size.problems_for(style).is_empty() { size } else { none }
+}
+
 // How far the sample bears out this style. It's none unless the answers name the style.
 pub fn Sample.standing(self, style: Style) -> Standing? {
   claim (result is not none) == is_named(@notebook.answers, style)

@@ -1,13 +1,15 @@
 // A carton to fold, unfold and turn over, so that the real one needn't be.
+import ../pattern/dimensions { Dimensions }
 import ../rules/styles { Style }
 import ../solid/folding { pose_after }
 import ../solid/portraits { portrait_of }
+import ../solid/scene { Scene }
 import ./carton { Carton }
 
 const folding_milliseconds = 5000.0
 const degrees_per_key = 15.0
 
-pub view Model(style: Style) {
+pub view Model(style: Style, size: Dimensions) {
   var shown = portrait_of(style)
 
   // A portrait is made up, but for a lid or two that's left ajar.
@@ -50,7 +52,7 @@ pub view Model(style: Style) {
       on.keydown.up.prevent={turn_by(0.0, -degrees_per_key)}
       on.keydown.down.prevent={turn_by(0.0, degrees_per_key)}
     >
-      <Carton scene={@shown} label="{style.title}, made up"/>
+      <Carton scene={Scene { ..@shown, size }} label="{style.title}, made up"/>
     </div>
     <div class="folder">
       <span class="aside">"flat"</span>

@@ -1,4 +1,5 @@
 import test_tabs { BrowserTab, css, open_tab, wait }
+import ./measuring { draw_at }
 
 with test_tabs
 
@@ -42,4 +43,15 @@ test "the carton turns only while it's held" {
   turned = frame(tab)
   tab.point_at(css(".turntable"), 70, 10)
   expect turned != at_rest and frame(tab) == turned
+}
+
+test "the model takes her size, and stays turned as it was" {
+  tab = open_tab("/?answers=band")
+  for _ in 0..9 { tab.press_in(css(".turntable"), "down") }
+  draw_at(tab, "301", "101", "60", "1")
+
+  // It's drawn at half size. At 32°, a rectangle of 150 by 50 covers 153.7 by 121.9.
+  expect frame(tab) == "-80.9 -64.9 161.7 129.9"
+  tab.back()
+  expect frame(tab) == "-79.3 -66.5 158.5 133.1"
 }

@@ -1,14 +1,18 @@
 // A style's page in the field guide.
 import ../guide { entry_for }
+import ../pattern/dimensions { dimensions_for, stock }
 import ../rules/checks { Sample, Standing }
 import ../rules/styles { Style }
 import ./field_marks { FieldMarks }
 import ./lettered { LetteredPattern }
 import ./lookalike { Lookalike }
+import ./measuring { Measuring }
 import ./model { Model }
 
 pub view Plate(style: Style, sample: Sample) {
   live standing = sample.standing(style)
+  live measured = sample.size_on_plate(style)
+  live size = @measured.map(it => dimensions_for(style, it)) else stock
 
   entry = entry_for(style)
 
@@ -20,9 +24,10 @@ pub view Plate(style: Style, sample: Sample) {
       <p class="aside"><span lang="la">{entry.latin}</span>". Also called {entry.also_called}."</p>
     </header>
     <div class="figures">
-      <Model style={style}/>
+      <Model style={style} size={@size}/>
       <LetteredPattern style={style} has_warning={@standing is some(:closest(_))}/>
     </div>
+    if @standing is not none { <Measuring style={style} kept={sample.measurements}/> }
     <div class="spread">
       <div class="account">
         <p class="description">{entry.description}</p>

@@ -1,0 +1,108 @@
+import test_tabs { BrowserTab, css, open_tab }
+
+with test_tabs
+
+pub fn draw_at(tab: BrowserTab, width: Str, depth: Str, height: Str, board: Str) {
+  for (label, text) in [("Width", width), ("Depth", depth), ("Height", height), ("Board", board)] {
+    tab.type(label, text)
+  }
+
+  tab.click("Draw it")
+}
+
+pub fn fields(tab: BrowserTab) -> List<Text> {
+  ["Width", "Depth", "Height", "Board"].map(label => tab.value(label))
+}
+
+pub fn problems(tab: BrowserTab) -> List<Text> { tab.texts(css(".problems p")) }
+
+const drawn_sleeve = "/?answers=band&size=100x40x60x0.5mm"
+
+test "Back takes back a Draw it or a Clear, and the same size again isn't another step" {
+  tab = open_tab("/?answers=band")
+  draw_at(tab, "100", "40", "60", "0.5")
+  draw_at(tab, " 100 ", "40.00", "60", "0,5")
+  expect tab.address() == drawn_sleeve and tab.is_focused("Draw it") and problems(tab) == []
+  tab.click("Clear measurements")
+  expect tab.address() == "/?answers=band" and fields(tab) == ["", "", "", ""]
+  tab.back()
+  expect tab.address() == drawn_sleeve and fields(tab) == ["100", "40", "60", "0.5"]
+  tab.back()
+  expect tab.address() == "/?answers=band" and fields(tab) == ["", "", "", ""]
+}
+
+test "a bad entry says what its field needs, keeps what she typed, and changes nothing else" {
+  set_time_limit(120s)
+  bad_width = "Width must be a number from 15 to 600, with at most two decimals."
+  bad_board = "Board must be a number from 0.2 to 3, with at most two decimals."
+  tab = open_tab(drawn_sleeve)
+  pattern = tab.texts(css(".pattern"))
+  for (width, depth, board, problem) in [
+    ("14.99", "40", "0.5", bad_width),
+    ("600.01", "40", "0.5", bad_width),
+    ("80.125", "40", "0.5", bad_width),
+    ("abc", "40", "0.5", bad_width),
+    ("", "40", "0.5", bad_width),
+    ("100", "40", "0.19", bad_board),
+    ("100", "40", "3.01", bad_board),
+    ("100", "29", "3", "Depth must be at least ten times Board."),
+  ] {
+    draw_at(tab, width, depth, "60", board)
+    expect problems(tab) == [problem] and fields(tab) == [width, depth, "60", board]
+    expect tab.texts(css("label:has([aria-invalid=true])")) == [problem.cut(' ').0]
+    expect tab.address() == drawn_sleeve and tab.texts(css(".pattern")) == pattern
+  }
+
+  draw_at(tab, "15", "15", "600", "0.2")
+  expect problems(tab) == [] and tab.address().ends_with("size=15x15x600x0.2mm")
+  draw_at(tab, "600", "30", "30", "3")
+  expect problems(tab) == [] and tab.address().ends_with("size=600x30x30x3mm")
+}
+
+test "a style's own limit is drawn, and a hundredth past it is refused" {
+  set_time_limit(120s)
+  (answers, at_limit, past, problem) = each(
+    (
+      "creased_floor",
+      ["80", "80", "100"],
+      ["80", "80.01", "100"],
+      "Depth must be at most Width, for the floor to lock.",
+    ),
+    (
+      "open_tray.creased_walls",
+      ["200", "150", "75"],
+      ["200", "150", "75.01"],
+      "Height must be at most half the Depth, for the walls to collapse.",
+    ),
+    (
+      "peaked",
+      ["120", "80", "90"],
+      ["119.99", "80", "90"],
+      "Width must be at least 120, to leave room for a hand hole.",
+    ),
+  )
+  tab = open_tab("/?answers={answers}")
+  for size in [at_limit, past] { draw_at(tab, size[0], size[1], size[2], "1") }
+  expect problems(tab) == [problem]
+  expect tab.address() == "/?answers={answers}&size={at_limit.join("x")}x1mm"
+}
+
+test "a check leaves what she's typing, and Clear empties it even if nothing was drawn" {
+  tab = open_tab(each("/?answers=band", drawn_sleeve))
+  draw_at(tab, "abc", "41", "", "")
+  tab.click(css("[aria-label=Body] button", text: "Matches"))
+  expect fields(tab) == ["abc", "41", "", ""] and problems(tab).size == 3
+  tab.click("Clear measurements")
+  expect fields(tab) == ["", "", "", ""] and problems(tab) == []
+  expect tab.address() == "/?answers=band&checks=side_seam-matches"
+}
+
+test "the named style's plate has the fields however it's reached, and no other plate has" {
+  tab = open_tab("/?answers=creased_floor&plate=snap_lock")
+  expect not tab.is_visible("Draw it")
+  tab.click("Crash-lock bottom")
+  draw_at(tab, "120", "60", "180", "0.4")
+  expect tab.address() == "/?answers=creased_floor&size=120x60x180x0.4mm&plate=crash_lock"
+  tab.visit("/?answers=locked_under&size=120x60x180x0.4mm&plate=crash_lock")
+  expect tab.is_visible("Plate V") and not tab.is_visible("Draw it")
+}
