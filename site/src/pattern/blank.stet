@@ -2,7 +2,7 @@
 import ../rules/styles { Style }
 import ./dimensions { Dimensions }
 import ./layout { hinge_line, laid_out, parent_of }
-import ./outlines { Outline, Point, bounds }
+import ./outlines { Outline, Point, bounds, open_path, true_places }
 import ./panels { Panel, panels_of }
 
 pub data Blank {
@@ -36,6 +36,19 @@ pub fn blank_of(style: Style, size: Dimensions) -> Blank {
 pub fn Blank.extent(self) -> Point {
   (low, high) = bounds(@outline)
   high - low
+}
+
+// The plate and the file both draw these paths, which are in millimeters.
+pub fn Blank.cut_paths(self) -> List<Text> {
+  loop_paths([@outline] + @holes) + @slits.map(slit => open_path(slit, places: true_places))
+}
+
+pub fn Blank.crease_paths(self) -> List<Text> {
+  @creases.map(crease => open_path(crease, places: true_places))
+}
+
+fn loop_paths(loops: [Outline]) -> List<Text> {
+  loops.map(points => open_path(points, places: true_places) + "Z")
 }
 
 // Follows a panel's outline, and at each hinge, goes round the panel that's joined on there.

@@ -1,7 +1,7 @@
 // The trade's names for the panels, and the letters that stand for them on a plate.
 import ../rules/styles { Style }
 import ../rules/traits { is_tray }
-import ./dimensions { stock }
+import ./dimensions { Dimensions }
 import ./layout { laid_out }
 import ./outlines { Point, bounds, point }
 import ./panels { Flap, Panel, Wall, panels_of }
@@ -9,10 +9,10 @@ import ./panels { Flap, Panel, Wall, panels_of }
 // Panels that have the same name share a letter.
 pub data Label { letter: Char, name: Text, places: List<Point> }
 
-pub fn labels_for(style: Style) -> List<Label> {
+pub fn labels_for(style: Style, size: Dimensions) -> List<Label> {
   var places = Map<Text, List<Point>>()
   for panel in panels_of(style) {
-    if name_of(style, panel) is some(name) { places.get_or_insert(name, []).push(place_on(panel)) }
+    if name_of(style, panel) is some(name) { places.get_or_insert(name, []).push(place_on(panel, size)) }
   }
 
   var labels = List<Label>()
@@ -66,14 +66,36 @@ table flap_name(flap: Flap) -> Str? {
   :rim                                    => none
 }
 
-fn place_on(panel: Panel) -> Point {
-  (low, high) = bounds(laid_out(panel, stock).outline)
-  low.mix(high, 0.5) + point(0, nudge(panel))
+fn place_on(panel: Panel, size: Dimensions) -> Point {
+  (low, high) = bounds(laid_out(panel, size).outline)
+  low.mix(high, 0.5) + point(0, nudge(panel, high.y - low.y, size))
 }
 
 // How far down to move a letter from the middle of its panel, to keep it off a hole or an edge.
-table nudge(panel: Panel) -> F64 {
-  :flap(:header, _, _) or :flap(:handle, _, _) or :flap(:gable_end, _, _) => 15
-  :flap(:header_lining, _, _) or :flap(:snap_socket, _, _) or :flap(:snap_side, _, _) => -9
-  else => 0
+fn nudge(panel: Panel, depth: F64, size: Dimensions) -> F64 {
+  match panel {
+    :flap(:header | :gable_end, _, _) => 15
+    :flap(:handle, _, _) => depth / 2 - 6
+    :flap(:header_lining, _, _) => -9
+    :flap(:snap_socket | :snap_side, _, _) => -0.15 * size.side_width
+    else => 0
+  }
+}
+
+const letter_room = 13.0
+
+// The labels on a drawing at this scale. Where panels are thin, a letter that would touch an earlier
+// one is left out.
+pub fn at_scale(labels: [Label], scale: F64) -> List<Label> {
+  var taken = List<Point>(), kept = List<Label>()
+  for label in labels {
+    first = taken.size
+    for place in label.places.map(it => it * scale) {
+      if taken.all(other => (other - place).length() >= letter_room) { taken.push(place) }
+    }
+
+    if taken.size > first { kept.push(Label { ..label, places: taken[first..] }) }
+  }
+
+  kept
 }

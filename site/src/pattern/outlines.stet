@@ -46,9 +46,12 @@ pub fn rectangle(left: F64, top: F64, right: F64, bottom: F64, radius: F64 = 0) 
   symmetric(left + right, [at(left, top, radius: radius), at(left, bottom, radius: radius)])
 }
 
+// Enough decimal places to give any crease of a true-size pattern exactly.
+pub const true_places = 3
+
 // The `d` of an SVG path that joins the points.
-pub fn open_path(points: [Point]) -> Text {
-  "M" + points.map(it => "{it.x.round_to(1)} {it.y.round_to(1)}").join("L")
+pub fn open_path(points: [Point], places: Int = 1) -> Text {
+  "M" + points.map(it => "{it.x.round_to(places)} {it.y.round_to(places)}").join("L")
 }
 
 pub fn open_paths(lines: [Outline]) -> Text { lines.map(line => open_path(line)).join("") }

@@ -26,6 +26,8 @@ text {
   dominant-baseline: middle;
 }
 
+.sizes { color: var(--ink) }
+
 .parts { display: flex; flex-wrap: wrap; justify-content: center; gap: 0 0.9rem; margin: 0; padding: 0; list-style: none }
 .parts li { margin: 0 }
 .parts i { color: var(--red) }

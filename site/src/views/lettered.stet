@@ -1,29 +1,63 @@
 // A plate's flat pattern, with its panels lettered and named.
-import ../pattern/labels { labels_for }
+import ../pattern/blank { blank_of }
+import ../pattern/dimensions { dimensions_for, stock }
+import ../pattern/labels { Label, at_scale, labels_for }
 import ../pattern/sketch { sketch_of }
+import ../rules/measurements { Measurements }
 import ../rules/styles { Style }
+import ../wording { size_wording }
 import ./flat { FlatPattern, Legend }
+import ./sized { SizedPattern, scale_for }
 
-pub view LetteredPattern(style: Style, has_warning: Bool) {
-  live parts = labels_for(style)
-
+pub view LetteredPattern(style: Style, measured: Measurements?, has_warning: Bool) {
   <figure class="pattern">
     if has_warning {
       <p class="caution">"Don't copy this pattern as it stands."</p>
     }
-    <FlatPattern sketch={sketch_of([style])} label="{style.title}, laid flat">
-      for part in @parts key part.letter {
-        for index, place in part.places key index {
-          <text x={place.x} y={place.y}>"{part.letter}"</text>
-        }
-      }
-    </FlatPattern>
-    <Legend/>
-    <figcaption>
-      "Fig. 2. The flat pattern, printed side up."
-      <ul class="parts">
-        for part in @parts key part.letter { <li><i>"{part.letter}"</i>" {part.name}"</li> }
-      </ul>
-    </figcaption>
+    if measured is some(given) { <AtHerSize style={style} measured={given}/> } else { <AtStockSize style={style}/> }
   </figure>
+}
+
+view AtStockSize(style: Style) {
+  live parts = labels_for(style, stock)
+
+  <FlatPattern sketch={sketch_of([style])} label="{style.title}, laid flat">
+    <Letters parts={@parts}/>
+  </FlatPattern>
+  <Legend/>
+  <figcaption>"Fig. 2. The flat pattern, printed side up."<Names parts={@parts}/></figcaption>
+}
+
+view AtHerSize(style: Style, measured: Measurements) {
+  live size = dimensions_for(style, measured)
+  live blank = blank_of(style, @size)
+  live parts = at_scale(labels_for(style, @size), scale_for(@blank))
+
+  overall = @blank.extent().map(length => length.round_to(2))
+
+  <SizedPattern blank={@blank} size={@size} label="{style.title}, laid flat">
+    <Letters parts={@parts}/>
+  </SizedPattern>
+  <Legend/>
+  <figcaption>
+    "Fig. 2. The flat pattern, printed side up. "<strong>"Not to scale."</strong>
+    <p class="sizes">"{size_wording(measured)}."</p>
+    <p class="sizes">"The blank is {overall.x} × {overall.y} mm overall."</p>
+    <p>"Dimension lines are crease to crease."</p>
+    <Names parts={@parts}/>
+  </figcaption>
+}
+
+view Letters(parts: [Label]) {
+  for part in parts key part.letter {
+    for index, place in part.places key index {
+      <text x={place.x} y={place.y}>"{part.letter}"</text>
+    }
+  }
+}
+
+view Names(parts: [Label]) {
+  <ul class="parts">
+    for part in parts key part.letter { <li><i>"{part.letter}"</i>" {part.name}"</li> }
+  </ul>
 }

@@ -25,7 +25,7 @@ pub view Plate(style: Style, sample: Sample) {
     </header>
     <div class="figures">
       <Model style={style} size={@size}/>
-      <LetteredPattern style={style} has_warning={@standing is some(:closest(_))}/>
+      <LetteredPattern style={style} measured={@measured} has_warning={@standing is some(:closest(_))}/>
     </div>
     if @standing is not none { <Measuring style={style} kept={sample.measurements}/> }
     <div class="spread">
