@@ -2,7 +2,7 @@
 import vectors { vec3 }
 import ../pattern/dimensions { Dimensions, stock }
 import ../pattern/layout { laid_out, parent_of }
-import ../pattern/outlines { Outline, point }
+import ../pattern/outlines { Outline, Point, point }
 import ../pattern/panels { Flap, Panel, panels_of }
 import ../rules/styles { Style }
 import ../rules/traits { is_tray }
@@ -35,6 +35,12 @@ pub data Patch {
 // The patches from back to front, round the middle of the closed carton.
 pub fn Scene.patches(self) -> List<Patch> {
   back_to_front(panels_of(@style).map(panel => @facet(panel))).map(facet => flattened(facet))
+}
+
+// Where a corner of the closed carton is drawn. Each of these is 1 or -1.
+pub fn Scene.corner(self, right: F64, down: F64, back: F64) -> Point {
+  half = stood_up(@style, @centered(vec3(0.0, 0.0, 0.0))).abs()
+  @from_eye(half.times(vec3(right, down, back))).xy()
 }
 
 fn Scene.facet(self, panel: Panel) -> Facet {

@@ -48,3 +48,12 @@ test "the model can be drawn however it's folded and turned" (
     expect patch.loops[0].size >= 3 and patch.loops[0].all(spot => spot.length() < 400.0)
   }
 }
+
+test "a tray's collapsing wall runs from front to back, where Depth is marked" {
+  scene = Scene { style: :four_corner }
+  front = scene.corner(1, 1, -1)
+  toward_back = scene.corner(1, 1, 1) - front
+  creases = scene.patches().flat_map(patch => copy patch.creases)
+  [crease] = creases.filter(it => (it[0] - front).length() < 0.001) else panic("one starts there")
+  expect (crease[1].x - front.x).is_near(toward_back.x * 60 / 140, 0.001)
+}

@@ -3,17 +3,19 @@ import ../pattern/outlines { closed_paths, open_paths, view_box }
 import ../solid/scene { Patch, Scene, Surface }
 
 // Without a `label`, the drawing only repeats the words beside it, so a screen reader skips it.
-pub view Carton(scene: Scene, label: Str? = none) {
+// Any children are drawn over it, in its coordinates.
+pub view Carton(scene: Scene, label: Str? = none, margin: F64 = 4.0, children: view()) {
   live patches = scene.patches()
 
   <svg
     class="carton"
-    viewBox={view_box(@patches.flat_map(patch => patch.loops[0]), 4.0)}
+    viewBox={view_box(@patches.flat_map(patch => patch.loops[0]), margin)}
     role="img"
     aria-label={label}
     aria-hidden={label is none}
   >
     for index, patch in @patches key index { <Board patch={patch}/> }
+    children()
   </svg>
 }
 

@@ -6,6 +6,11 @@ form { max-width: none; margin: 0 }
 
 .problems { padding: 0.5rem 0.9rem; border: 1px dashed; background: #96341c10; color: var(--red) }
 
+@media (min-width: 56rem) {
+  .measuring { grid-template-columns: minmax(0, 5fr) minmax(0, 6fr); align-items: start; column-gap: 2rem }
+  .ruled { grid-column: 1 / -1 }
+}
+
 @media (max-width: 30rem) {
   .fields { grid-template-columns: repeat(2, minmax(0, 1fr)) }
 }

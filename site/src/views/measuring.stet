@@ -3,6 +3,7 @@ import ../rules/measurements { Entries, Measure, Measurements, Problem }
 import ../rules/styles { Style }
 import ../session
 import ../wording { field_at_fault, problem_wording }
+import ./where_to_measure { WhereToMeasure }
 
 pub view Measuring(style: Style, kept: Measurements?) {
   var entries = kept?.entries() else Entries {}
@@ -43,6 +44,7 @@ pub view Measuring(style: Style, kept: Measurements?) {
       <h3 class="rubric">"Your sample's size"</h3>
       <span class="aside footnote">"in millimeters"</span>
     </div>
+    <WhereToMeasure style={style}/>
     <form aria-label="Your sample's size, in millimeters" on.submit={draw()}>
       <div class="fields">
         for measure in Measure.all {

@@ -1,0 +1,18 @@
+import test_tabs { css, open_tab }
+import ./sized { naming }
+
+with test_tabs
+
+test "the drawing names the three sizes, and its words say what's special about the style" {
+  (style, words) = each(
+    (Style.full_seal, "Depth is front to back. Board is the thickness"),
+    (Style.hang_tab, "Height leaves out the header."),
+    (Style.gable, "Height leaves out the roof."),
+    (Style.six_corner, "along the walls that collapse. Both leave out the lid."),
+    (Style.mailer, "along the walls that roll."),
+  )
+  tab = open_tab(naming(style))
+  expect tab.texts(css(".where text")) == ["Width", "Depth", "Height"]
+  expect tab.has_text(css(".where"), words)
+  expect tab.has_text(css(".where"), "Don't tear or unglue anything.")
+}
