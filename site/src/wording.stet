@@ -1,5 +1,21 @@
-// How her measurements, and any problem with them, are put into words.
+// How what she has said of her sample is put into words, on the plate and in the file.
+import ./rules/checks { Standing }
 import ./rules/measurements { Entries, Measure, Measurements, Problem, narrowest_gable, written }
+
+pub const copy_warning = "Don't copy this pattern as it stands."
+
+pub fn standing_wording(standing: Standing) -> Text {
+  match standing {
+    :closest(differing) => {
+      topics = differing.map(question => copy question.topic).join(", ")
+      "Closest style only. Your sample differs in: {topics}."
+    }
+    :unconfirmed(left) => {
+      "Not yet confirmed: {left.with_noun("field mark", "field marks")} to check."
+    }
+    :confirmed => "Confirmed: every field mark matches."
+  }
+}
 
 pub fn size_wording(size: Measurements) -> Text {
   Entries { width, depth, height, board } = size.entries()

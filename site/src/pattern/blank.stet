@@ -47,6 +47,8 @@ pub fn Blank.crease_paths(self) -> List<Text> {
   @creases.map(crease => open_path(crease, places: true_places))
 }
 
+pub fn Blank.glue_paths(self) -> List<Text> { loop_paths(@glue) }
+
 fn loop_paths(loops: [Outline]) -> List<Text> {
   loops.map(points => open_path(points, places: true_places) + "Z")
 }

@@ -5,14 +5,14 @@ import ../pattern/labels { Label, at_scale, labels_for }
 import ../pattern/sketch { sketch_of }
 import ../rules/measurements { Measurements }
 import ../rules/styles { Style }
-import ../wording { size_wording }
+import ../wording { copy_warning, size_wording }
 import ./flat { FlatPattern, Legend }
 import ./sized { SizedPattern, scale_for }
 
 pub view LetteredPattern(style: Style, measured: Measurements?, has_warning: Bool) {
   <figure class="pattern">
     if has_warning {
-      <p class="caution">"Don't copy this pattern as it stands."</p>
+      <p class="caution">{copy_warning}</p>
     }
     if measured is some(given) { <AtHerSize style={style} measured={given}/> } else { <AtStockSize style={style}/> }
   </figure>

@@ -1,22 +1,26 @@
 // The fields where she gives her sample's size.
+import browser
+import ../cutting_file { CuttingFile, file_for }
+import ../rules/checks { Sample }
 import ../rules/measurements { Entries, Measure, Measurements, Problem }
 import ../rules/styles { Style }
 import ../session
 import ../wording { field_at_fault, problem_wording }
 import ./where_to_measure { WhereToMeasure }
 
-pub view Measuring(style: Style, kept: Measurements?) {
-  var entries = kept?.entries() else Entries {}
+pub view Measuring(style: Style, sample: Sample) {
+  live kept = sample.measurements
+  var entries = sample.measurements?.entries() else Entries {}
   var refused = List<Problem>()
 
   // The sample keeps its measurements even if the style that's now named can't take them.
-  live misfits = kept?.problems_for(style) else []
+  live misfits = @kept?.problems_for(style) else []
   live problems = if @refused.is_empty() { @misfits } else { @refused }
 
   task follow_sample {
-    restart on kept
+    restart on @kept
 
-    show(kept)
+    show(@kept)
   }
 
   fn show(size: Measurements?) {
@@ -65,6 +69,9 @@ pub view Measuring(style: Style, kept: Measurements?) {
       <div class="row">
         <button>"Draw it"</button>
         <button type="button" on.click={keep(none)}>"Clear measurements"</button>
+        if file_for(sample, style) is some(file) {
+          <button type="button" on.click={download(file)}>"Download the pattern"</button>
+        }
       </div>
       if not @problems.is_empty() {
         <div id="size-problems" class="problems" role="alert">
@@ -76,6 +83,10 @@ pub view Measuring(style: Style, kept: Measurements?) {
       }
     </form>
   </section>
+}
+
+fn download(file: CuttingFile) {
+  Files.download(File([file.svg().text()], file.name(), type: "image/svg+xml"))
 }
 
 // In many languages, a phone's number pad has a comma and no point.

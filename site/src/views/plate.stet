@@ -3,6 +3,7 @@ import ../guide { entry_for }
 import ../pattern/dimensions { dimensions_for, stock }
 import ../rules/checks { Sample, Standing }
 import ../rules/styles { Style }
+import ../wording { standing_wording }
 import ./field_marks { FieldMarks }
 import ./lettered { LetteredPattern }
 import ./lookalike { Lookalike }
@@ -27,7 +28,7 @@ pub view Plate(style: Style, sample: Sample) {
       <Model style={style} size={@size}/>
       <LetteredPattern style={style} measured={@measured} has_warning={@standing is some(:closest(_))}/>
     </div>
-    if @standing is not none { <Measuring style={style} kept={sample.measurements}/> }
+    if @standing is not none { <Measuring style={style} sample={sample}/> }
     <div class="spread">
       <div class="account">
         <p class="description">{entry.description}</p>
@@ -47,15 +48,6 @@ view StandingLine(standing: Standing) {
     class.closest={standing is :closest(_)}
     class.confirmed={standing == :confirmed}
   >
-    match standing {
-      :closest(differing) => {
-        topics = differing.map(question => copy question.topic).join(", ")
-        "Closest style only. Your sample differs in: {topics}."
-      }
-      :unconfirmed(
-        left
-      ) => "Not yet confirmed: {left.with_noun("field mark", "field marks")} to check."
-      :confirmed => "Confirmed: every field mark matches."
-    }
+    {standing_wording(standing)}
   </p>
 }

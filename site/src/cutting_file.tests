@@ -1,0 +1,91 @@
+import test_tabs { BrowserTab, css, open_tab }
+import ./views/measuring { draw_at, fields }
+import ./views/sized { naming }
+
+with test_tabs
+
+const button = "Download the pattern"
+
+// The file's name and its text.
+fn download(tab: BrowserTab) -> (Text, Text) {
+  tab.click(button)
+  file = tab.downloads().last() else panic("nothing was saved")
+  (file.name, file.text())
+}
+
+fn between(text: Str, start: Str, end: Str) -> List<Text> {
+  text.split_text(start).list()[1..].map(rest => "{rest.cut_text(end).0}")
+}
+
+fn paths(svg: Str, group: Str) -> List<Text> {
+  between(between(svg, "<g id=\"{group}\"", "</g>")[0], "<path d=\"", "\"")
+}
+
+fn notes(svg: Str) -> List<Text> {
+  between(svg, "<text ", "/text>").map(line => between(line, ">", "<")[0].replace("&#39;", "'"))
+}
+
+test "a sleeve's file has one cut outline, four creases and a glue patch, at true size" {
+  tab = open_tab("/?answers=band")
+  expect not tab.is_visible(button)
+  draw_at(tab, "100", "40", "60", "0.5")
+
+  // What she has typed since isn't drawn, so it isn't saved.
+  tab.type("Width", "200")
+  (name, svg) = download(tab)
+  expect name == "open-sleeve-100x40x60.svg"
+  expect svg.contains(`width="318mm" height="114mm" viewBox="-169 -10 318 114"`)
+  expect between(svg, `<g id="`, `"`) == ["cut", "crease", "glue", "notes"]
+  expect Set.of(between(svg, `"#`, `"`)).size == 4
+  expect paths(svg, "cut")
+    == ["M0 0L99.5 0L139 0L139 60L99.5 60L0 60L-39.5 60L-139 60L-159 54L-159 6L-139 0L-39.5 0Z"]
+  expect paths(svg, "crease")
+    == ["M0 0L0 60", "M99.5 0L99.5 60", "M-39.5 0L-39.5 60", "M-139 0L-139 60"]
+  expect paths(svg, "glue") == ["M-143 10L-155 10L-155 50L-143 50Z"]
+  expect between(svg, ` y="`, `"`) == ["76", "82", "88", "94"]
+  tab.back()
+  expect not tab.is_visible(button)
+}
+
+test "every style's file has the very cuts and creases that its plate shows" {
+  set_time_limit(120s)
+  style = each(Style.all)
+  tab = open_tab("{naming(style)}&size=600x599.99x299.5x2.75mm")
+  (name, svg) = download(tab)
+  expect name.ends_with("-600x599.99x299.5.svg") and notes(svg)[0] == style.title
+  for group in ["cut", "crease"] {
+    expect paths(svg, group).join("") == tab.attribute(css(".blank .{group}"), "d")
+  }
+}
+
+test "the notes have the line under the title, and the warning while a mark differs" {
+  set_time_limit(120s)
+  size = "Width 180 × Depth 100 × Height 120 mm, Board 0.6 mm"
+  trial = "Cut a trial before production."
+  tab = open_tab("/?answers=peaked")
+  draw_at(tab, "180", "100", "120", "0.6")
+  expect notes(download(tab).1)
+    == ["Gable carrier", size, "Not yet confirmed: 7 field marks to check.", trial]
+  tab.click(css("[aria-label=Floor] button", text: "Differs"))
+  if each(false, true) {
+    tab.click("Snap-lock bottom")
+    expect tab.count(css(".sized, form")) == 0 and not tab.is_visible(button)
+    tab.click("← Back to your sample")
+  }
+
+  expect fields(tab) == ["180", "100", "120", "0.6"]
+  expect notes(download(tab).1) == [
+    "Gable carrier",
+    size,
+    "Closest style only. Your sample differs in: Floor.",
+    "Don't copy this pattern as it stands.",
+    trial,
+  ]
+}
+
+test "there's no file while the named style can't take her measurements" {
+  tab = open_tab("/?answers=creased_floor&size=40x80x120x0.5mm")
+  expect not tab.is_visible(button)
+  draw_at(tab, "80", "40", "120", "0.5")
+  expect download(tab).0 == "crash-lock-bottom-80x40x120.svg"
+}
