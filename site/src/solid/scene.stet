@@ -49,7 +49,7 @@ fn Scene.facet(self, panel: Panel) -> Facet {
   slots = children.flat_map(child => laid_out(child, @size).slots)
   loops = ([shape.outline] + shape.holes + slots).map(outline => @seen(panel, outline))
   axes = @seen(panel, [point(0, 0), point(1, 0), point(0, 1)])
-  inward = (axes[1] - axes[0]).cross(axes[2] - axes[0])
+  inward = (axes[1] - axes[0]).cross(axes[2] - axes[0]).normalize_or_zero()
   Facet {
     loops,
     normal: if inward.z < 0.0 { inward } else { inward * -1.0 },

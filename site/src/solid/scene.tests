@@ -1,3 +1,5 @@
+import ../pattern/dimensions { sizes_of }
+
 // The patch that's left showing at a point, found by counting the edges to the left of it.
 fn showing_at(scene: Scene, x: F64, y: F64) -> Surface? {
   scene.patches()
@@ -56,4 +58,11 @@ test "a tray's collapsing wall runs from front to back, where Depth is marked" {
   creases = scene.patches().flat_map(patch => copy patch.creases)
   [crease] = creases.filter(it => (it[0] - front).length() < 0.001) else panic("one starts there")
   expect (crease[1].x - front.x).is_near(toward_back.x * 60 / 140, 0.001)
+}
+
+test "at every size, the model is drawn with its shades in range" {
+  style = each(Style.all)
+  for size in sizes_of(style) {
+    expect Scene { style, size }.patches().all(patch => 0 <= patch.shade <= 1)
+  }
 }
