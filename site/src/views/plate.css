@@ -20,4 +20,7 @@ b { font-variant: small-caps; letter-spacing: 0.03em }
 @media print {
   .plate { zoom: 0.62 }
   .plate .figures { --drawing-height: 21rem }
+
+  /* The drawings make room for the longer caption, so that the plate still fits one sheet. */
+  .plate .figures.measured { --drawing-height: 17rem }
 }
