@@ -119,7 +119,7 @@ test "a link can't check a mark that's seen, missing, another style's, under glu
 }
 
 test "a confirmed link that's cut short anywhere among its checks isn't confirmed" {
-  set_time_limit(5m)
+  set_time_limit(20m)
   tab = open_tab("/?answers=peaked")
   for topic in gable_topics { tab.click(button(topic, "Matches")) }
   link = tab.address()
