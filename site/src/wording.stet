@@ -34,7 +34,8 @@ pub fn field_at_fault(problem: Problem) -> Measure {
 pub fn problem_wording(problem: Problem) -> Text {
   field = field_at_fault(problem)
   need: Text = match problem {
-    :out_of_range(_) => "a number from {written(field.least)} to {written(field.most)}, with at most two decimals"
+    :out_of_range(_) =>
+      "a number from {written(field.least)} to {written(field.most)}, with at most two decimals"
     :under_ten_boards(_) => "at least ten times Board"
     :deeper_than_wide => "at most Width, for the floor to lock"
     :too_high_to_collapse => "at most half the Depth, for the walls to collapse"

@@ -12,7 +12,9 @@ pub data Label { letter: Char, name: Text, places: List<Point> }
 pub fn labels_for(style: Style, size: Dimensions) -> List<Label> {
   var places = Map<Text, List<Point>>()
   for panel in panels_of(style) {
-    if name_of(style, panel) is some(name) { places.get_or_insert(name, []).push(place_on(panel, size)) }
+    if name_of(style, panel) is some(name) {
+      places.get_or_insert(name, []).push(place_on(panel, size))
+    }
   }
 
   var labels = List<Label>()
@@ -85,8 +87,8 @@ fn nudge(panel: Panel, depth: F64, size: Dimensions) -> F64 {
 
 const letter_room = 13.0
 
-// The labels on a drawing at this scale. Where panels are thin, a letter that would touch an earlier
-// one is left out.
+// The labels on a drawing at this scale. Where panels are thin, a letter that would touch an
+// earlier one is left out.
 pub fn at_scale(labels: [Label], scale: F64) -> List<Label> {
   var taken = List<Point>(), kept = List<Label>()
   for label in labels {

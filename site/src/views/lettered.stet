@@ -14,7 +14,11 @@ pub view LetteredPattern(style: Style, measured: Measurements?, has_warning: Boo
     if has_warning {
       <p class="caution">{copy_warning}</p>
     }
-    if measured is some(given) { <AtHerSize style={style} measured={given}/> } else { <AtStockSize style={style}/> }
+    if measured is some(given) {
+      <AtHerSize style={style} measured={given}/>
+    } else {
+      <AtStockSize style={style}/>
+    }
   </figure>
 }
 

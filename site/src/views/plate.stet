@@ -26,7 +26,11 @@ pub view Plate(style: Style, sample: Sample) {
     </header>
     <div class="figures" class.measured={@measured is not none}>
       <Model style={style} size={@size}/>
-      <LetteredPattern style={style} measured={@measured} has_warning={@standing is some(:closest(_))}/>
+      <LetteredPattern
+        style={style}
+        measured={@measured}
+        has_warning={@standing is some(:closest(_))}
+      />
     </div>
     if @standing is not none { <Measuring style={style} sample={sample}/> }
     <div class="spread">
