@@ -73,6 +73,7 @@ test "each kind of screen fits a small phone" {
     "/?answers=glued_top.cant_tell-end_edge.cant_tell-inner_flap",
     "/?answers=creased_floor&was=bare_floor.raised_walls.hooded_top",
     "/?answers=peaked&checks=side_seam-matches.tongued_floor-differs",
+    "/?answers=band&size=180x100x120x0.6mm&plate=gable",
     "/?answers=band&was=peaked&was_checks=side_seam-matches.tongued_floor-differs",
   ] {
     tab.visit(address)

@@ -69,7 +69,7 @@ test "the notes have the line under the title, and the warning while a mark diff
   tab.click(css("[aria-label=Floor] button", text: "Differs"))
   if each(false, true) {
     tab.click("Snap-lock bottom")
-    expect tab.count(css(".sized, form")) == 0 and not tab.is_visible(button)
+    expect fields(tab) == ["180", "100", "120", "0.6"] and tab.count(css(".sized")) == 1
     tab.click("← Back to your sample")
   }
 

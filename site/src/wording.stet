@@ -3,6 +3,7 @@ import ./rules/checks { Standing }
 import ./rules/measurements { Entries, Measure, Measurements, Problem, narrowest_gable, written }
 
 pub const copy_warning = "Don't copy this pattern as it stands."
+pub const not_named_note = "The key hasn't named this style for your sample."
 
 pub fn standing_wording(standing: Standing) -> Text {
   match standing {

@@ -113,16 +113,10 @@ pub fn Sample.is_change_of(self, before: Sample) -> Bool {
 pub fn Sample.size_on_plate(self, style: Style) -> Measurements? {
   claim result is none or result == @measurements
   claim (result is not none)
-    == (is_named(@notebook.answers, style)
-      and @measurements is some(size)
-      and size.problems_for(style).is_empty())
+    == (@measurements is some(size) and size.problems_for(style).is_empty())
 
   size = try @measurements
-  if is_named(@notebook.answers, style) and size.problems_for(style).is_empty() {
-    size
-  } else {
-    none
-  }
+  if size.problems_for(style).is_empty() { size } else { none }
 }
 
 // How far the sample bears out this style. It's none unless the answers name the style.

@@ -13,7 +13,7 @@ pub table Measure | label: Str | least: Millimeters | most: Millimeters {
 
 pub const narrowest_gable: Millimeters = 120
 
-// These suit some style, but perhaps not the one that's named.
+// These suit some style, but perhaps not the one whose plate she's on.
 pub type Measurements {
   pub readonly width: Millimeters,
   pub readonly depth: Millimeters,

@@ -27,6 +27,7 @@ text {
 }
 
 .sizes { color: var(--ink) }
+.not-named { color: var(--red) }
 
 .parts { display: flex; flex-wrap: wrap; justify-content: center; gap: 0 0.9rem; margin: 0; padding: 0; list-style: none }
 .parts li { margin: 0 }

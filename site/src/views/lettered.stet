@@ -5,17 +5,17 @@ import ../pattern/labels { Label, at_scale, labels_for }
 import ../pattern/sketch { sketch_of }
 import ../rules/measurements { Measurements }
 import ../rules/styles { Style }
-import ../wording { copy_warning, size_wording }
+import ../wording { copy_warning, not_named_note, size_wording }
 import ./flat { FlatPattern, Legend }
 import ./sized { SizedPattern, scale_for }
 
-pub view LetteredPattern(style: Style, measured: Measurements?, has_warning: Bool) {
+pub view LetteredPattern(style: Style, measured: Measurements?, is_named: Bool, has_warning: Bool) {
   <figure class="pattern">
     if has_warning {
       <p class="caution">{copy_warning}</p>
     }
     if measured is some(given) {
-      <AtHerSize style={style} measured={given}/>
+      <AtHerSize style={style} measured={given} is_named={is_named}/>
     } else {
       <AtStockSize style={style}/>
     }
@@ -32,7 +32,7 @@ view AtStockSize(style: Style) {
   <figcaption>"Fig. 2. The flat pattern, printed side up."<Names parts={@parts}/></figcaption>
 }
 
-view AtHerSize(style: Style, measured: Measurements) {
+view AtHerSize(style: Style, measured: Measurements, is_named: Bool) {
   live size = dimensions_for(style, measured)
   live blank = blank_of(style, @size)
   live parts = at_scale(labels_for(style, @size), scale_for(@blank))
@@ -45,6 +45,7 @@ view AtHerSize(style: Style, measured: Measurements) {
   <Legend/>
   <figcaption>
     "Fig. 2. The flat pattern, printed side up. "<strong>"Not to scale."</strong>
+    if not is_named { <p class="not-named">{not_named_note}</p> }
     <p class="sizes">"{size_wording(measured)}."</p>
     <p class="sizes">"The blank is {overall.x} × {overall.y} mm overall."</p>
     <p>"Dimension lines are crease to crease."</p>

@@ -13,7 +13,7 @@ pub view Measuring(style: Style, sample: Sample) {
   var entries = sample.measurements?.entries() else Entries {}
   var refused = List<Problem>()
 
-  // The sample keeps its measurements even if the style that's now named can't take them.
+  // The sample keeps its measurements even if this plate's style can't take them.
   live misfits = @kept?.problems_for(style) else []
   live problems = if @refused.is_empty() { @misfits } else { @refused }
 

@@ -97,12 +97,20 @@ test "a check leaves what she's typing, and Clear empties it even if nothing was
   expect tab.address() == "/?answers=band&checks=side_seam-matches"
 }
 
-test "the named style's plate has the fields however it's reached, and no other plate has" {
+test "a plate has the fields, whether its style is ruled out, named or one of those left" {
   tab = open_tab("/?answers=creased_floor&plate=snap_lock")
-  expect not tab.is_visible("Draw it")
+  expect fields(tab) == ["", "", "", ""] and tab.is_visible("Draw it")
   tab.click("Crash-lock bottom")
   draw_at(tab, "120", "60", "180", "0.4")
   expect tab.address() == "/?answers=creased_floor&size=120x60x180x0.4mm&plate=crash_lock"
   tab.visit("/?answers=locked_under&size=120x60x180x0.4mm&plate=crash_lock")
-  expect tab.is_visible("Plate V") and not tab.is_visible("Draw it")
+  expect tab.is_visible("Plate V") and fields(tab) == ["120", "60", "180", "0.4"]
+}
+
+test "what she has typed on one plate and not drawn doesn't follow her to the next" {
+  tab = open_tab("/?size=200x150x70x1mm&plate=four_corner")
+  draw_at(tab, "200", "150", "80", "1")
+  expect problems(tab) == ["Height must be at most half the Depth, for the walls to collapse."]
+  tab.click("Roll-end tray")
+  expect fields(tab) == ["200", "150", "70", "1"] and problems(tab) == []
 }

@@ -46,7 +46,7 @@ test "the carton turns only while it's held" {
 }
 
 test "the model takes her size, and stays turned as it was" {
-  tab = open_tab("/?answers=band")
+  tab = open_tab(each("/?answers=band", "/?plate=sleeve"))
   for _ in 0..9 { tab.press_in(css(".turntable"), "down") }
   draw_at(tab, "301", "101", "60", "1")
 

@@ -29,10 +29,11 @@ pub view Plate(style: Style, sample: Sample) {
       <LetteredPattern
         style={style}
         measured={@measured}
+        is_named={@standing is not none}
         has_warning={@standing is some(:closest(_))}
       />
     </div>
-    if @standing is not none { <Measuring style={style} sample={sample}/> }
+    <Measuring style={style} sample={sample}/>
     <div class="spread">
       <div class="account">
         <p class="description">{entry.description}</p>

@@ -6,11 +6,13 @@ import ./measuring { draw_at, fields, problems }
 
 with test_tabs
 
+pub const not_named = "The key hasn't named this style for your sample."
+
 pub fn naming(style: Style) -> Text {
   "/?answers=" + Question.all.map(question => "{sign_of(question, style).name}").join(".")
 }
 
-fn figures(tab: BrowserTab) -> List<Text> { tab.texts(css(".dimension text")) }
+pub fn figures(tab: BrowserTab) -> List<Text> { tab.texts(css(".dimension text")) }
 
 test "a sleeve is drawn at her size, until Back gives the stock pattern" {
   tab = open_tab("/")
@@ -115,4 +117,62 @@ test "the dimensions and the caption are printed, marked as not to scale, and th
   tab.set_printing(true)
   expect figures(tab) == ["99.5", "39.5", "60"] and tab.texts(css(".sizes")).size == 2
   expect tab.is_visible("Not to scale.") and not tab.is_visible("Draw it")
+}
+
+test "two trays share one set of measurements, and each keeps to its own limits" {
+  set_time_limit(120s)
+  tab = open_tab("/")
+  for target in ["A tray with no lid", "Roll-end tray"] { tab.click(target) }
+  draw_at(tab, "200", "150", "80", "1")
+  expect tab.texts(css("h2")) == ["Roll-end tray"] and figures(tab) == ["149", "79.5", "199"]
+  tab.click("Four-corner tray")
+  expect fields(tab) == ["200", "150", "80", "1"]
+  expect problems(tab) == [
+    "This style can't take your measurements, so the pattern is at stock size.",
+    "Height must be at most half the Depth, for the walls to collapse.",
+  ]
+  expect figures(tab) == [] and tab.count(css(".pattern .ink .cut")) == 9
+  expect not tab.is_visible("Download the pattern") and not tab.is_visible(not_named)
+  tab.type("Height", "75")
+  tab.click("Draw it")
+  for other in ["Roll-end tray", "Four-corner tray"] {
+    expect figures(tab) == ["149", "74.5", "199"] and problems(tab) == []
+    tab.click(other)
+  }
+
+  (cleared, kept) =
+    each(("Four-corner tray", "Roll-end tray"), ("Roll-end tray", "Four-corner tray"))
+  if cleared == "Roll-end tray" { tab.click(cleared) }
+  tab.click("Clear measurements")
+  expect tab.texts(css("h2")) == [cleared]
+  expect figures(tab) == [] and fields(tab) == ["", "", "", ""]
+  tab.click(kept)
+  expect figures(tab) == [] and fields(tab) == ["", "", "", ""]
+}
+
+test "at her size, the caption says if the style isn't named, on screen and on paper" {
+  set_time_limit(120s)
+  tab = open_tab("/")
+  tab.set_printing(each(false, true))
+  for (query, is_said) in [
+    ("answers=&size=100x40x60x0.5mm", true),
+    ("answers=side_seam&size=100x40x60x0.5mm", true),
+    ("answers=peaked&size=100x40x60x0.5mm", true),
+    ("answers=band&size=100x40x60x0.5mm", false),
+    ("answers=", false),
+  ] {
+    tab.visit("/?{query}&plate=sleeve")
+    expect tab.texts(css(".pattern figcaption p")).has(not_named) == is_said
+  }
+}
+
+test "on a plate that isn't named, the lookalikes and the ink-and-pencil pattern keep stock size" {
+  set_time_limit(120s)
+  stock_lid = "[d='M0 0L0 -60L140 -60L140 0Z']"
+  tab = open_tab("/?answers=box.locked_under&plate=crash_lock")
+  draw_at(tab, "120", "70", "180", "0.4")
+  expect figures(tab) == ["119.6", "69.6", "179.6"]
+  expect tab.count(css(".lookalike .ink {stock_lid}")) == 2
+  tab.click("← Back to your sample")
+  expect tab.count(css(".sheet .ink {stock_lid}")) == 1
 }
