@@ -4,9 +4,10 @@ import ./pattern/blank { Blank, blank_of }
 import ./pattern/dimensions { dimensions_for }
 import ./pattern/outlines { bounds }
 import ./rules/checks { Sample }
+import ./rules/key { is_candidate }
 import ./rules/measurements { Entries, Measurements }
 import ./rules/styles { Style }
-import ./wording { copy_warning, size_wording, standing_wording }
+import ./wording { copy_warning, not_named_note, size_wording, standing_wording }
 
 pub data CuttingFile { style: Style, measured: Measurements, notes: List<Text> }
 
@@ -27,10 +28,20 @@ pub fn file_for(sample: Sample, style: Style) -> CuttingFile? {
     if check == :differs and result is some(file) { file.notes.has(copy_warning) }
   }
 
+  // She's only warned off the closest style, or one that her answers rule out.
+  claim if result is some(file) and file.notes.has(copy_warning) {
+    sample.standing(style) is some(:closest(_)) or not is_candidate(sample.notebook.answers, style)
+  }
+
+  // It says that the key hasn't named its style exactly when that's so.
+  claim if result is some(file) {
+    file.notes.has(not_named_note) == (sample.standing(style) is none)
+  }
+
   measured = try sample.size_on_plate(style)
-  standing = try sample.standing(style)
-  var notes: List<Text> = [style.title, size_wording(measured), standing_wording(standing)]
-  if standing is :closest(_) { notes.push(copy_warning) }
+  line: Text = sample.standing(style).map(it => standing_wording(it)) else not_named_note
+  var notes: List<Text> = [style.title, size_wording(measured), line]
+  if sample.checks.any((_, check) => check == :differs) { notes.push(copy_warning) }
   notes.push("Cut a trial before production.")
   CuttingFile { style, measured, notes }
 }

@@ -1,10 +1,12 @@
 import test_tabs { BrowserTab, css, open_tab }
 import ./views/measuring { draw_at, fields }
-import ./views/sized { naming }
+import ./views/sized { figures, naming, not_named }
 
 with test_tabs
 
 const button = "Download the pattern"
+const trial = "Cut a trial before production."
+const warning = "Don't copy this pattern as it stands."
 
 // The file's name and its text.
 fn download(tab: BrowserTab) -> (Text, Text) {
@@ -58,10 +60,26 @@ test "every style's file has the very cuts and creases that its plate shows" {
   }
 }
 
+test "every style's file is the same but for its notes, whether or not the style is named" {
+  set_time_limit(120s)
+  style = each(Style.all)
+  size = "size=300x200.5x90x1.25mm"
+  tab = open_tab("{naming(style)}&{size}")
+  (name, named) = download(tab)
+  other = if style == :sleeve { Style.gable } else { :sleeve }
+  for answers in ["/?answers=", naming(other)] {
+    tab.visit("{answers}&{size}&plate={style.name}")
+    (unnamed_name, unnamed) = download(tab)
+    expect unnamed_name == name
+    expect notes(unnamed) == [style.title, notes(named)[1], not_named, trial]
+    for group in ["cut", "crease", "glue"] { expect paths(unnamed, group) == paths(named, group) }
+    expect paths(unnamed, "cut").join("") == tab.attribute(css(".blank .cut"), "d")
+  }
+}
+
 test "the notes have the line under the title, and the warning while a mark differs" {
   set_time_limit(120s)
   size = "Width 180 × Depth 100 × Height 120 mm, Board 0.6 mm"
-  trial = "Cut a trial before production."
   tab = open_tab("/?answers=peaked")
   draw_at(tab, "180", "100", "120", "0.6")
   expect notes(download(tab).1)
@@ -70,17 +88,13 @@ test "the notes have the line under the title, and the warning while a mark diff
   if each(false, true) {
     tab.click("Snap-lock bottom")
     expect fields(tab) == ["180", "100", "120", "0.6"] and tab.count(css(".sized")) == 1
+    expect notes(download(tab).1) == ["Snap-lock bottom", size, not_named, warning, trial]
     tab.click("← Back to your sample")
   }
 
   expect fields(tab) == ["180", "100", "120", "0.6"]
-  expect notes(download(tab).1) == [
-    "Gable carrier",
-    size,
-    "Closest style only. Your sample differs in: Floor.",
-    "Don't copy this pattern as it stands.",
-    trial,
-  ]
+  expect notes(download(tab).1)
+    == ["Gable carrier", size, "Closest style only. Your sample differs in: Floor.", warning, trial]
 }
 
 test "there's no file while the named style can't take her measurements" {
@@ -88,4 +102,67 @@ test "there's no file while the named style can't take her measurements" {
   expect not tab.is_visible(button)
   draw_at(tab, "80", "40", "120", "0.5")
   expect download(tab).0 == "crash-lock-bottom-80x40x120.svg"
+}
+
+test "in a tie she gets a file of each style, and then the key names one at that size" {
+  set_time_limit(120s)
+  size = "Width 190 × Depth 55 × Height 280 mm, Board 0.5 mm"
+  creased: List<Text> = ["189.5", "54.5", "279.5"]
+  tab = open_tab("/")
+  for reply in [
+    "A closed box",
+    "One seam joins the walls in a tube",
+    "A flap that is glued down",
+    "Can't tell",
+    "Can't tell",
+  ] {
+    tab.click(reply)
+  }
+
+  expect tab.texts(css("h2")) == ["2 styles still fit"]
+  tab.click(css(".suspects a", text: "Economy seal end"))
+  expect fields(tab) == ["", "", "", ""] and not tab.is_visible(button)
+  draw_at(tab, "190", "55", "280", "0.5")
+  expect tab.texts(css("h2")) == ["Economy seal end"] and figures(tab) == creased
+  (name, economy) = download(tab)
+  expect name == "economy-seal-end-190x55x280.svg"
+  expect notes(economy) == ["Economy seal end", size, not_named, trial]
+  expect tab.is_visible(not_named) and tab.count(css(".standing, .checker")) == 0
+
+  tab.click("← Back to your sample")
+  expect tab.texts(css(".suspects a")) == ["Full-overlap seal end", "Economy seal end"]
+  tab.click(css(".suspects a", text: "Full-overlap seal end"))
+  expect figures(tab) == creased
+  tab.reload()
+  expect figures(tab) == creased
+  (full_name, full) = download(tab)
+  expect full_name == "full-overlap-seal-end-190x55x280.svg"
+  expect paths(full, "cut") != paths(economy, "cut")
+
+  for target in ["← Back to your sample", "Change Edge of the end", "The inner flap stops short"] {
+    tab.click(target)
+  }
+
+  expect tab.texts(css("h2")) == ["Economy seal end"] and figures(tab) == creased
+  expect notes(download(tab).1)
+    == ["Economy seal end", size, "Not yet confirmed: 5 field marks to check.", trial]
+  expect not tab.is_visible(not_named)
+}
+
+test "before the first answer, a sleeve gives a named sleeve's file, and the key stays unstarted" {
+  set_time_limit(120s)
+  tab = open_tab("/?answers=band&size=100x40x60x0.5mm")
+  named = download(tab).1
+  tab.visit("/")
+  tab.click("Open sleeve")
+  draw_at(tab, "100", "40", "60", "0.5")
+  unnamed = download(tab).1
+  for group in ["cut", "crease", "glue"] { expect paths(unnamed, group) == paths(named, group) }
+  tab.back()
+  expect tab.texts(css("h2")) == ["Open sleeve"] and not tab.is_visible(button)
+  expect figures(tab) == [] and tab.count(css(".pattern .ink .cut")) == 5
+  draw_at(tab, "100", "40", "60", "0.5")
+  tab.click("← Back to your sample")
+  expect tab.texts(css("h2")) == ["1. What shape is the carton?"]
+  expect tab.texts(css(".field h3")) == ["14 of 14 styles still possible"]
 }
