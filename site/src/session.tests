@@ -4,6 +4,7 @@ import test_tabs { BrowserTab, css, open_tab }
 import ./pattern/panels { panels_of }
 import ./rules/questions { Sign, Stage, instruction }
 import ./rules/traits { sign_of }
+import ./views/measuring { draw_at }
 
 with test_tabs
 
@@ -114,11 +115,13 @@ fn notes_on(sample: Style, clear: u16) -> List<Note> {
   notes
 }
 
-fn open_with(notes: [Note]) -> BrowserTab {
+fn address_of(notes: [Note]) -> Text {
   words =
     notes.map(note => note.sign.map(sign => "{sign.name}") else "cant_tell-{note.question.name}")
-  open_tab("/?answers={words.join(".")}")
+  "/?answers={words.join(".")}"
 }
+
+fn open_with(notes: [Note]) -> BrowserTab { open_tab(address_of(notes)) }
 
 // `pick` chooses one of the replies on offer, or "can't tell".
 fn make_change(tab: BrowserTab, edit notes: List<Note>, position: Int, pick: Int) {
@@ -245,4 +248,44 @@ test "her checks agree with the model as she makes them, changes an answer and u
   if after == before { return }
   tab.click("Undo")
   expect_checks(tab, before, pressed)
+}
+
+// Each style takes the first size, and each limit refuses one of the others.
+table Trial | width: Int | depth: Int | height: Int {
+  roomy     | 200        | 150        | 60
+  deep      | 150        | 200        | 60
+  tall      | 200        | 150        | 80
+  narrow    | 100        | 80         | 30
+}
+
+table is_taken(style: Style, trial: Trial) -> Bool {
+  :snap_lock or :crash_lock or :gable | :deep   => false
+  :four_corner or :six_corner         | :tall   => false
+  :gable                              | :narrow => false
+  _                                   | _       => true
+}
+
+test "she can draw and download any plate at any point in the key, and the key is where it was" (
+  sample: Style,
+  clear: u16,
+  answered: u8,
+  opened: Style,
+  trial: Trial,
+) {
+  set_time_limit(5m)
+  to_the_end = notes_on(sample, clear)
+  notes = to_the_end[..answered % (to_the_end.size + 1)]
+  tab = open_tab("{address_of(notes)}&plate={opened.name}")
+  draw_at(tab, "{trial.width}", "{trial.depth}", "{trial.height}", "1")
+  is_named = left_by(notes) == [opened]
+  is_drawn = is_taken(opened, trial)
+  expect tab.is_visible("Download the pattern") == is_drawn
+  if is_drawn { tab.click("Download the pattern") }
+  expect tab.downloads().size == if is_drawn { 1 } else { 0 }
+  expect tab.texts(css("h2")) == [opened.title]
+  expect tab.count(css(".standing")) == if is_named { 1 } else { 0 }
+  expect tab.count(css(".checker")) == if is_named { unseen_marks(notes).size } else { 0 }
+  expect tab.count(css(".not-named")) == if is_drawn and not is_named { 1 } else { 0 }
+  tab.click("← Back to your sample")
+  expect_screen(tab, notes)
 }
