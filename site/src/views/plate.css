@@ -23,4 +23,7 @@ b { font-variant: small-caps; letter-spacing: 0.03em }
 
   /* The drawings make room for the longer caption, so that the plate still fits one sheet. */
   .plate .figures.measured { --drawing-height: 17rem }
+
+  /* One that isn't named has another line there, and may list marks that a tear ruled out. */
+  .plate .figures.measured.unnamed { --drawing-height: 14rem }
 }

@@ -24,7 +24,7 @@ pub view Plate(style: Style, sample: Sample) {
       if @standing is some(standing) { <StandingLine standing={standing}/> }
       <p class="aside"><span lang="la">{entry.latin}</span>". Also called {entry.also_called}."</p>
     </header>
-    <div class="figures" class.measured={@measured is not none}>
+    <div class="figures" class.measured={@measured is not none} class.unnamed={@standing is none}>
       <Model style={style} size={@size}/>
       <LetteredPattern
         style={style}

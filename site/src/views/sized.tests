@@ -176,3 +176,14 @@ test "on a plate that isn't named, the lookalikes and the ink-and-pencil pattern
   tab.click("← Back to your sample")
   expect tab.count(css(".sheet .ink {stock_lid}")) == 1
 }
+
+test "on paper, a plate that isn't named is no longer at her size than at stock size" {
+  set_time_limit(120s)
+  plate = "/?answers=falls_apart.peaked&plate=reverse_tuck"
+  tab = open_tab(plate)
+  tab.resize(740, 1000)
+  tab.set_printing(true)
+  at_stock_size = tab.bounding_box(css(".plate")).height
+  tab.visit("{plate}&size=120x60x180x0.4mm")
+  expect tab.is_visible(not_named) and tab.bounding_box(css(".plate")).height <= at_stock_size
+}
