@@ -166,3 +166,43 @@ test "before the first answer, a sleeve gives a named sleeve's file, and the key
   expect tab.texts(css("h2")) == ["1. What shape is the carton?"]
   expect tab.texts(css(".field h3")) == ["14 of 14 styles still possible"]
 }
+
+fn warnings(tab: BrowserTab) -> Int { notes(download(tab).1).count(note => note == warning) }
+
+test "a style that her answers rule out has the warning in its file, and the named one hasn't" {
+  set_time_limit(120s)
+  size = "Width 120 × Depth 60 × Height 180 mm, Board 0.4 mm"
+  tab = open_tab("/?answers=box.side_seam.tucked_top.locked_under.tongued_floor")
+  draw_at(tab, "120", "60", "180", "0.4")
+  expect tab.texts(css("h2")) == ["Snap-lock bottom"] and warnings(tab) == 0
+  tab.click("Crash-lock bottom")
+  expect notes(download(tab).1) == ["Crash-lock bottom", size, not_named, warning, trial]
+
+  // The plate only has the mark.
+  expect tab.count(css(".check.differs")) == 1 and not tab.is_visible(warning)
+}
+
+test "in a tie, only the styles that no longer fit have the warning in their files" {
+  set_time_limit(120s)
+  tab = open_tab("/?answers=box.side_seam.glued_top.cant_tell-end_edge.cant_tell-inner_flap")
+  tab.click(css(".suspects a", text: "Economy seal end"))
+  draw_at(tab, "190", "55", "280", "0.5")
+  expect warnings(tab) == 0
+  tab.click("Full-overlap seal end")
+  expect warnings(tab) == 0
+  for target in ["← Back to your sample", "Reverse tuck end, ruled out"] { tab.click(target) }
+  expect warnings(tab) == 1
+}
+
+test "her check adds the warning to the named style's file, and another's has it once either way" {
+  set_time_limit(120s)
+  tab = open_tab("/?answers=peaked")
+  draw_at(tab, "180", "100", "120", "0.6")
+  for (choice, in_gable) in [("", 0), ("Differs", 1), ("Clear", 0)] {
+    if choice != "" { tab.click(css("[aria-label=Floor] button", text: choice)) }
+    expect warnings(tab) == in_gable
+    tab.click("Snap-lock bottom")
+    expect warnings(tab) == 1
+    tab.click("← Back to your sample")
+  }
+}
