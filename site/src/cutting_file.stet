@@ -5,6 +5,7 @@ import ./pattern/dimensions { dimensions_for }
 import ./pattern/outlines { bounds }
 import ./rules/checks { Sample }
 import ./rules/key { is_candidate }
+import ./rules/marks { marks_of }
 import ./rules/measurements { Entries, Measurements }
 import ./rules/styles { Style }
 import ./wording { copy_warning, not_named_note, size_wording, standing_wording }
@@ -23,7 +24,14 @@ pub fn file_for(sample: Sample, style: Style) -> CuttingFile? {
   claim result?.measured == sample.size_on_plate(style)
   claim if result is some(file) { file.style == style }
 
-  // It carries the warning whenever a mark differs.
+  // It has the warning exactly when its plate shows a mark that differs, by an answer or a check.
+  claim if result is some(file) {
+    file.notes.has(copy_warning) == any mark in marks_of(style, sample.notebook.answers) {
+      mark.finding == :differs or sample.checks.get(mark.sign) == :differs
+    }
+  }
+
+  // While she says that a mark differs, no style's file passes for her sample's.
   claim every _, check in sample.checks {
     if check == :differs and result is some(file) { file.notes.has(copy_warning) }
   }

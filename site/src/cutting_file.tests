@@ -206,3 +206,18 @@ test "her check adds the warning to the named style's file, and another's has it
     tab.click("← Back to your sample")
   }
 }
+
+test "every plate's file has the warning just when that plate shows a mark that differs" {
+  set_time_limit(120s)
+  sample = each(
+    "box.side_seam.cant_tell-top",
+    "cant_tell-floor.stays_paired",
+    "peaked&checks=side_seam-matches",
+    "peaked&checks=side_seam-differs",
+  )
+  tab = open_tab("/")
+  for style in Style.all {
+    tab.visit("/?answers={sample}&size=200x150x60x1mm&plate={style.name}")
+    expect (style, warnings(tab)) == (style, min(tab.count(css(".check.differs")), 1))
+  }
+}
