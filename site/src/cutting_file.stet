@@ -3,11 +3,12 @@ import markup
 import ./pattern/blank { Blank, blank_of }
 import ./pattern/dimensions { dimensions_for }
 import ./pattern/outlines { bounds }
-import ./rules/checks { Sample }
+import ./rules/checks { Sample, the_unchecked_marks_are_checkable }
 import ./rules/key { is_candidate }
 import ./rules/marks { marks_of }
 import ./rules/measurements { Entries, Measurements }
 import ./rules/styles { Style }
+import ./rules/traits { sign_of }
 import ./wording { copy_warning, not_named_note, size_wording, standing_wording }
 
 pub data CuttingFile { style: Style, measured: Measurements, notes: List<Text> }
@@ -46,10 +47,20 @@ pub fn file_for(sample: Sample, style: Style) -> CuttingFile? {
     file.notes.has(not_named_note) == (sample.standing(style) is none)
   }
 
+  // A mark that she says differs is one that the plate lists.
+  if sample.standing(style) is some(:closest(differing)) {
+    proof the_unchecked_marks_are_checkable(
+      sample.notebook.answers,
+      style,
+      sign_of(differing[0], style),
+    )
+  }
+
   measured = try sample.size_on_plate(style)
   line: Text = sample.standing(style).map(it => standing_wording(it)) else not_named_note
   var notes: List<Text> = [style.title, size_wording(measured), line]
-  if sample.checks.any((_, check) => check == :differs) { notes.push(copy_warning) }
+  is_ruled_out = not is_candidate(sample.notebook.answers, style)
+  if is_ruled_out or sample.standing(style) is some(:closest(_)) { notes.push(copy_warning) }
   notes.push("Cut a trial before production.")
   CuttingFile { style, measured, notes }
 }

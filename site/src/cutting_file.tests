@@ -71,7 +71,9 @@ test "every style's file is the same but for its notes, whether or not the style
     tab.visit("{answers}&{size}&plate={style.name}")
     (unnamed_name, unnamed) = download(tab)
     expect unnamed_name == name
-    expect notes(unnamed) == [style.title, notes(named)[1], not_named, trial]
+    cautions: List<Text> = if answers == naming(other) { [warning, trial] } else { [trial] }
+    expect notes(unnamed)[..3] == [style.title, notes(named)[1], not_named]
+    expect notes(unnamed)[3..] == cautions
     for group in ["cut", "crease", "glue"] { expect paths(unnamed, group) == paths(named, group) }
     expect paths(unnamed, "cut").join("") == tab.attribute(css(".blank .cut"), "d")
   }
