@@ -14,9 +14,10 @@ const screens = {
   "another plate": "/?answers=band&size=180x100x120x0.6mm&plate=gable",
 }
 
-async function press(tab, spot, clickCount) {
+async function press(tab, spot, clickCount, timestamp) {
+  const event = { ...spot, button: "left", clickCount, timestamp }
   for (const type of ["mousePressed", "mouseReleased"]) {
-    await tab.call("Input.dispatchMouseEvent", { type, ...spot, button: "left", clickCount })
+    await tab.call("Input.dispatchMouseEvent", { type, ...event })
   }
 }
 
@@ -25,7 +26,7 @@ async function setOff(tab, address, clickCount, limit = Infinity) {
   const names = []
   await tab.visit(address)
   for (let index = 0; names.length < limit; index++) {
-    const control = await tab.run(bringIntoSight, index)
+    const control = await tab.run(bringIntoSight, ["a, button", index])
     if (!control) break
     const before = await tab.run(shown)
 
@@ -40,9 +41,22 @@ async function setOff(tab, address, clickCount, limit = Infinity) {
   return names
 }
 
+// Clicks the first match of each selector in turn, in one run of clicks that are `gap` seconds apart.
+async function clickInARun(tab, address, gap, selectors) {
+  await tab.visit(address)
+  const start = Date.now() / 1000
+  for (const [index, selector] of selectors.entries()) {
+    const { spot } = await tab.run(bringIntoSight, [selector, 0])
+    await press(tab, spot, index + 1, start + index * gap)
+    await tab.run(shown)
+  }
+
+  return tab.run(() => ({ query: location.search, selected: getSelection().toString() }))
+}
+
 // The next two run in the page.
-function bringIntoSight(index) {
-  const control = document.querySelectorAll("a, button")[index]
+function bringIntoSight([selector, index]) {
+  const control = document.querySelectorAll(selector)[index]
   if (!control) return null
   control.scrollIntoView({ block: "center", behavior: "instant" })
   const { x, y, width, height } = control.getClientRects()[0]
@@ -68,4 +82,14 @@ await inChromium(async tab => {
   }
 
   assert.deepEqual(faults, [], `a second half set off ${faults.length} controls`)
+
+  // A third click only counts if it comes half a second after the first.
+  const undone = "/?answers=band&was=peaked"
+  const run = [".report a", ".notes a", ".notes a"]
+  assert.equal((await clickInARun(tab, undone, 0.2, run)).query, "?answers=peaked")
+  assert.equal((await clickInARun(tab, undone, 0.3, run)).query, "?answers=")
+
+  // A double click selects a word, unless it began on a control.
+  assert.notEqual((await clickInARun(tab, undone, 0.1, ["h1", "h1"])).selected, "")
+  assert.equal((await clickInARun(tab, undone, 0.1, [".report a", "h1"])).selected, "")
 })

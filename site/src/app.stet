@@ -1,4 +1,5 @@
 import site
+import ./double_clicks { count_double_clicks_once }
 import ./rules/styles { Style }
 import ./session
 import ./views/bench { Bench }
@@ -10,7 +11,7 @@ import ./views/plate { Plate }
 const config = site.Config { base: "./" }
 
 view Page() {
-  <div class="book">
+  <div class="book" on.mount={count_double_clicks_once()}>
     <header class="masthead">
       <h1>"Name That Carton"</h1>
       <p class="aside">"A key to the common folding cartons, with any tearing left until last"</p>

@@ -6,11 +6,6 @@ import ../session
 import ./signs { SignDrawing }
 
 pub view QuestionCard(card: Card, on.answer: Answer) {
-  // The second half of a double click would otherwise answer the next question unread.
-  fn reply(answer: Answer, click: PointerEvent) {
-    if click.click_count != 2 { on.answer(answer) }
-  }
-
   Card { question, earlier, given, replies, caution, second_looks } = card
 
   <section class="question">
@@ -32,7 +27,7 @@ pub view QuestionCard(card: Card, on.answer: Answer) {
         <button
           class="plain choice"
           aria-current={if given == :saw(sign) { "true" }}
-          on.click={reply(:saw(sign), event)}
+          on.click={on.answer(:saw(sign))}
         >
           <SignDrawing sign={sign}/>
           <span>{sign.label}</span>
@@ -42,7 +37,7 @@ pub view QuestionCard(card: Card, on.answer: Answer) {
     <div class="row">
       <button
         aria-current={if given is some(:cant_tell(_)) { "true" }}
-        on.click={reply(:cant_tell(question), event)}
+        on.click={on.answer(:cant_tell(question))}
       >
         "Can't tell"
       </button>
