@@ -223,3 +223,28 @@ test "every plate's file has the warning just when that plate shows a mark that 
     expect (style, warnings(tab)) == (style, min(tab.count(css(".check.differs")), 1))
   }
 }
+
+const draw_first = "Press Draw it first."
+
+// What follows Draw it and Clear measurements.
+fn offered(tab: BrowserTab) -> List<Text> { tab.texts(css(".measuring .row > *"))[2..] }
+
+test "there's no download while the fields hold anything but the size that's drawn" {
+  set_time_limit(120s)
+  tab = open_tab("/?answers=band")
+  draw_at(tab, "100", "40", "60", "0.5")
+  tab.type("Board", "1")
+  expect offered(tab) == [draw_first] and figures(tab) == ["99.5", "39.5", "60"]
+  expect tab.address() == "/?answers=band&size=100x40x60x0.5mm"
+  tab.type("Board", "0,5")
+  tab.type("Width", "100.0")
+  expect offered(tab) == [button]
+  tab.type("Board", "9")
+  tab.click("Draw it")
+  expect tab.texts(css("label:has([aria-invalid=true])")) == ["Board"]
+  expect offered(tab) == [draw_first]
+  tab.type("Board", "1")
+  tab.click("Draw it")
+  expect offered(tab) == [button] and figures(tab) == ["99", "39", "60"]
+  expect notes(download(tab).1)[1] == "Width 100 × Depth 40 × Height 60 mm, Board 1 mm"
+}
