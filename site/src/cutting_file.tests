@@ -32,9 +32,6 @@ test "a sleeve's file has one cut outline, four creases and a glue patch, at tru
   tab = open_tab("/?answers=band")
   expect not tab.is_visible(button)
   draw_at(tab, "100", "40", "60", "0.5")
-
-  // What she has typed since isn't drawn, so it isn't saved.
-  tab.type("Width", "200")
   (name, svg) = download(tab)
   expect name == "open-sleeve-100x40x60.svg"
   expect svg.contains(`width="318mm" height="114mm" viewBox="-169 -10 318 114"`)

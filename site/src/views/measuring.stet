@@ -70,7 +70,11 @@ pub view Measuring(style: Style, sample: Sample) {
         <button>"Draw it"</button>
         <button type="button" on.click={keep(none)}>"Clear measurements"</button>
         if file_for(sample, style) is some(file) {
-          <button type="button" on.click={download(file)}>"Download the pattern"</button>
+          if reads_as(@entries, file.measured) {
+            <button type="button" on.click={download(file)}>"Download the pattern"</button>
+          } else {
+            <p class="aside" role="status">"Press Draw it first."</p>
+          }
         }
       </div>
       if not @problems.is_empty() {
@@ -87,6 +91,12 @@ pub view Measuring(style: Style, sample: Sample) {
 
 fn download(file: CuttingFile) {
   Files.download(File([file.svg().text()], file.name(), type: "image/svg+xml"))
+}
+
+// Whether Draw it would read the entries as this size, however its numbers are written.
+fn reads_as(typed: Entries, size: Measurements) -> Bool {
+  read = tidied(typed).read() catch _ { return false }
+  read == size
 }
 
 // In many languages, a phone's number pad has a comma and no point.
