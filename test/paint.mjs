@@ -35,6 +35,27 @@ async function check(tab) {
   assert.deepEqual(await tab.run(stylesNotStruckOut), ["Reverse tuck end", "Straight tuck end"])
 }
 
+// The inner edge of each of the base's four slots, and how it's drawn after each run of answers.
+const slotEdges = [7, 143].flatMap(y => [40, 100].map(x => [x - 10, y - 2, x + 10, y + 2]))
+const slotsAfter = {
+  "open_tray.cant_tell-walls.cant_tell-corners": "pencil",
+  "box.raised_walls.cant_tell-top.cant_tell-walls.cant_tell-tucks.cant_tell-corners": "pencil",
+  "cant_tell-shape.raised_walls.cant_tell-top.plain_walls": "ink",
+  "box.side_seam": "nothing",
+}
+
+async function checkSlots(tab) {
+  for (const [answers, expected] of Object.entries(slotsAfter)) {
+    await tab.visit(`/?answers=${answers}`)
+    const base = await look(tab, await tab.run(placeOnScreen, [30, 30, 110, 120]))
+    for (const edge of slotEdges) {
+      const line = base.lightness - (await look(tab, await tab.run(placeOnScreen, edge))).darkest
+      const seen = line > 150 ? "ink" : line > 40 ? "pencil" : line < 5 ? "nothing" : "a smudge"
+      assert.equal(seen, expected, `after ${answers}, a slot is ${line} darker than the base`)
+    }
+  }
+}
+
 async function look(tab, box) {
   const { data } = await tab.call("Page.captureScreenshot", { clip: { ...box, scale: 1 } })
   return tab.run(measure, data)
@@ -85,4 +106,6 @@ await inChromium(async tab => {
     await tab.visit(address)
     await check(tab)
   }
+
+  await checkSlots(tab)
 })

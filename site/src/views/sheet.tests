@@ -90,3 +90,10 @@ test "each panel that's hinged to an inked one has a crease there, in its own in
     expect tab.count(css("{layer} .painted-out{line} + .crease{line}")) > 0
   }
 }
+
+test "in the tie between the trays, the base stays inked, and its slots aren't counted as panels" {
+  tab = open_tab("/")
+  for reply in ["A tray with no lid", "Can't tell", "Can't tell"] { tab.click(reply) }
+  expect tab.texts(css(".tally")) == ["3 panels in ink, 16 in pencil"]
+  expect tab.count(css(".sheet .ink .cut[d='M0 0L140 0L140 150L0 150Z']")) == 1
+}
