@@ -1,7 +1,8 @@
 import test_tabs { BrowserTab, css, open_tab }
+import ../pattern/blank { blank_of }
 import ../pattern/dimensions { stock }
 import ../pattern/layout { hinge_line, laid_out, parent_of }
-import ../pattern/outlines { closed_paths, open_path }
+import ../pattern/outlines { Point, closed_paths, is_inside, open_path }
 import ../pattern/panels { Panel }
 import ../rules/questions { Sign }
 import ../rules/traits { sign_of }
@@ -96,4 +97,50 @@ test "in the tie between the trays, the base stays inked, and its slots aren't c
   for reply in ["A tray with no lid", "Can't tell", "Can't tell"] { tab.click(reply) }
   expect tab.texts(css(".tally")) == ["3 panels in ink, 16 in pencil"]
   expect tab.count(css(".sheet .ink .cut[d='M0 0L140 0L140 150L0 150Z']")) == 1
+}
+
+// Each set of several styles that some answers leave, with one such list of answers.
+fn every_field() -> Map<List<Style>, Text> {
+  var found = Map<List<Style>, Text>()
+  found[Style.all] = ""
+  for sign in Sign.all {
+    for styles, answers in copy found {
+      left = styles.filter(style => sign_of(sign.question, style) == sign)
+      if left.size > 1 and not found.has(left) { found[left] = "{answers}.{sign.name}" }
+    }
+  }
+
+  found
+}
+
+// Each hole or slot that's cut from the style's blank, as the start of its path, and a spot on it.
+fn holes_of(style: Style) -> List<(Text, Point)> {
+  blank_of(style, stock).holes.map(hole => (open_path(hole[..1]) + "L", hole[0]))
+}
+
+test "at every point in the key, each hole and slot shows, in ink just if all the styles have it" {
+  set_time_limit(5m)
+  holes = Set.of(Style.all.flat_map(style => holes_of(style).map(it => copy it.0))).keys()
+  tab = open_tab("/")
+  for left, answers in every_field() {
+    tab.visit("/?answers={answers}")
+    cut = left.flat_map(style => holes_of(style))
+    shared = panels_of(left[0]).filter(piece => left.all(style => panels_of(style).has(piece)))
+    for hole in holes {
+      path = "[d*='{hole}']"
+      owners = cut.filter(it => it.0 == hole)
+      is_inked = owners.size == left.size
+      expect (tab.count(css(".sheet .ink {path}")) > 0) == is_inked
+      expect (tab.count(css(".sheet .pencil {path}")) > 0) == (not is_inked and owners != [])
+
+      // An inked panel is filled in, so a hole there only shows if it's drawn with it or after it.
+      (_, spot) = owners.first() else continue
+      for shape in shared.map(piece => laid_out(piece, stock)) {
+        if not is_inside(spot, shape.outline) { continue }
+        panel = ".cut[d^='{closed_paths([shape.outline])}']"
+        on_top = "{panel}{path}, {panel} ~ {path}, .ink:has({panel}) ~ .pencil {path}"
+        expect tab.count(css(".sheet :is({on_top})")) == 1
+      }
+    }
+  }
 }
