@@ -38,9 +38,13 @@ pub view FlatPattern(sketch: Sketch, label: Str, tinted: [Panel] = [], children:
       for panel in sketch.inked if parent_of(panel) is not none key panel { <Fold panel={panel}/> }
     </g>
     // An inked panel's edge isn't known to be a cut while a penciled one may be hinged there.
+    // Nor is it known to be whole, while that one may need slots in it.
     <g class="pencil">
       for panel in sketch.penciled key panel {
-        if parent_of(panel) is some(parent) and sketch.inked.has(parent) { <Fold panel={panel}/> }
+        if parent_of(panel) is some(parent) and sketch.inked.has(parent) {
+          <Fold panel={panel}/>
+          <Slots panel={panel}/>
+        }
       }
     </g>
     children()
@@ -74,6 +78,12 @@ view Fold(panel: Panel) {
 
   <path class="painted-out" d={@line}/>
   <path class="crease" d={@line}/>
+}
+
+view Slots(panel: Panel) {
+  live slots = laid_out(panel, stock).slots
+
+  if not @slots.is_empty() { <path fill="none" d={closed_paths(@slots)}/> }
 }
 
 pub view Legend(has_pencil: Bool = false) {
