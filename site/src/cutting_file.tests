@@ -287,3 +287,33 @@ test "whatever she does, a download is for the size in the fields, and is there 
     }
   }
 }
+
+const lining_note = "Glue the header lining on the unprinted side."
+
+fn caption(tab: BrowserTab) -> List<Text> { tab.texts(css(".pattern figcaption p")) }
+
+test "a hang tab's caption and file say which side of the lining to glue, and the patch stays put" {
+  set_time_limit(120s)
+  size = "Width 80 × Depth 40 × Height 120 mm, Board 0.4 mm"
+  tab = open_tab("/")
+  tab.click("Hang-tab tuck end")
+  for is_drawn in [false, true] {
+    if is_drawn { draw_at(tab, "80", "40", "120", "0.4") }
+    for is_printing in [true, false] {
+      tab.set_printing(is_printing)
+      expect caption(tab).has(lining_note)
+    }
+  }
+
+  svg = download(tab).1
+  expect notes(svg) == ["Hang-tab tuck end", size, not_named, lining_note, trial]
+  expect paths(svg, "glue") == [
+    "M-123.2 10L-135.2 10L-135.2 109.6L-123.2 109.6Z",
+    "M-109.2 -90L-109.2 -98L-49.6 -98L-49.6 -90Z",
+  ]
+  tab.click("Reverse tuck end")
+  expect not caption(tab).has(lining_note)
+  expect notes(download(tab).1) == ["Reverse tuck end", size, not_named, trial]
+  tab.visit("/?answers=band&size=80x40x120x0.4mm&plate=hang_tab")
+  expect notes(download(tab).1)[2..] == [not_named, warning, lining_note, trial]
+}
