@@ -1,5 +1,6 @@
 import test_tabs { BrowserTab, css, open_tab }
 import ./rules/measurements { Measure }
+import ./solid/folding { is_glued_on_the_back }
 import ./views/measuring { draw_at, fields }
 import ./views/sized { figures, naming, not_named }
 
@@ -316,4 +317,16 @@ test "a hang tab's caption and file say which side of the lining to glue, and th
   expect notes(download(tab).1) == ["Reverse tuck end", size, not_named, trial]
   tab.visit("/?answers=band&size=80x40x120x0.4mm&plate=hang_tab")
   expect notes(download(tab).1)[2..] == [not_named, warning, lining_note, trial]
+}
+
+test "a pattern says to glue the unprinted side just when folding it shows the need" {
+  set_time_limit(120s)
+  style = each(Style.all)
+  tab = open_tab("/?plate={style.name}")
+  at_stock_size = caption(tab)
+  draw_at(tab, "200", "150", "60", "1")
+  expected = if is_glued_on_the_back(style) { 1 } else { 0 }
+  for lines in [at_stock_size, caption(tab), notes(download(tab).1)] {
+    expect lines.count(line => line.ends_with("on the unprinted side.")) == expected
+  }
 }

@@ -233,3 +233,15 @@ test "a corner tab is trapped in the roll, and a mailer's wings and tuck clear t
     }
   }
 }
+
+// Whether some patch of glue has its printed side facing into the shut carton. Each is on an inner
+// layer, and sticks to the panel outside it, so such a patch has to be glued on the back.
+pub fn is_glued_on_the_back(style: Style) -> Bool {
+  middle = vec3(stock.face_width, stock.height, stock.side_width) * 0.5
+  panels_of(style).any(panel => laid_out(panel, stock).glue.any(patch => {
+    corners = [patch[0], patch[0] + point(1, 0), patch[0] + point(0, 1)]
+    axes = folded(style, stock, Pose {}, panel, corners)
+    unprinted_side = (axes[1] - axes[0]).cross(axes[2] - axes[0])
+    unprinted_side.dot(axes[0] - middle) > 0
+  }))
+}
