@@ -9,7 +9,7 @@ import ./rules/marks { marks_of }
 import ./rules/measurements { Entries, Measurements }
 import ./rules/styles { Style }
 import ./rules/traits { sign_of }
-import ./wording { copy_warning, not_named_note, size_wording, standing_wording }
+import ./wording { copy_warning, glue_note, not_named_note, size_wording, standing_wording }
 
 pub data CuttingFile { style: Style, measured: Measurements, notes: List<Text> }
 
@@ -61,6 +61,7 @@ pub fn file_for(sample: Sample, style: Style) -> CuttingFile? {
   var notes: List<Text> = [style.title, size_wording(measured), line]
   is_ruled_out = not is_candidate(sample.notebook.answers, style)
   if is_ruled_out or sample.standing(style) is some(:closest(_)) { notes.push(copy_warning) }
+  if glue_note(style) is some(note) { notes.push(note) }
   notes.push("Cut a trial before production.")
   CuttingFile { style, measured, notes }
 }

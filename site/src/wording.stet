@@ -1,9 +1,16 @@
-// How what she has said of her sample is put into words, on the plate and in the file.
+// The words that go with her sample and its pattern, on the plate and in the file.
 import ./rules/checks { Standing }
 import ./rules/measurements { Entries, Measure, Measurements, Problem, narrowest_gable, written }
+import ./rules/styles { Style }
 
 pub const copy_warning = "Don't copy this pattern as it stands."
 pub const not_named_note = "The key hasn't named this style for your sample."
+
+// A pattern marks all of its glue on the printed side, but a lining folds back on itself.
+pub table glue_note(style: Style) -> Str? {
+  :hang_tab => "Glue the header lining on the unprinted side."
+  else      => none
+}
 
 pub fn standing_wording(standing: Standing) -> Text {
   match standing {

@@ -26,7 +26,7 @@ text {
   dominant-baseline: middle;
 }
 
-.sizes { color: var(--ink) }
+.sizes, .glue-note { color: var(--ink) }
 .not-named { color: var(--red) }
 
 .parts { display: flex; flex-wrap: wrap; justify-content: center; gap: 0 0.9rem; margin: 0; padding: 0; list-style: none }

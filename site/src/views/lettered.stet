@@ -5,7 +5,7 @@ import ../pattern/labels { Label, at_scale, labels_for }
 import ../pattern/sketch { sketch_of }
 import ../rules/measurements { Measurements }
 import ../rules/styles { Style }
-import ../wording { copy_warning, not_named_note, size_wording }
+import ../wording { copy_warning, glue_note, not_named_note, size_wording }
 import ./flat { FlatPattern, Legend }
 import ./sized { SizedPattern, scale_for }
 
@@ -29,7 +29,11 @@ view AtStockSize(style: Style) {
     <Letters parts={@parts}/>
   </FlatPattern>
   <Legend/>
-  <figcaption>"Fig. 2. The flat pattern, printed side up."<Names parts={@parts}/></figcaption>
+  <figcaption>
+    "Fig. 2. The flat pattern, printed side up."
+    <GlueNote style={style}/>
+    <Names parts={@parts}/>
+  </figcaption>
 }
 
 view AtHerSize(style: Style, measured: Measurements, is_named: Bool) {
@@ -45,12 +49,17 @@ view AtHerSize(style: Style, measured: Measurements, is_named: Bool) {
   <Legend/>
   <figcaption>
     "Fig. 2. The flat pattern, printed side up. "<strong>"Not to scale."</strong>
+    <GlueNote style={style}/>
     if not is_named { <p class="not-named">{not_named_note}</p> }
     <p class="sizes">"{size_wording(measured)}."</p>
     <p class="sizes">"The blank is {overall.x} × {overall.y} mm overall."</p>
     <p>"Dimension lines are crease to crease."</p>
     <Names parts={@parts}/>
   </figcaption>
+}
+
+view GlueNote(style: Style) {
+  if glue_note(style) is some(note) { <p class="glue-note">{note}</p> }
 }
 
 view Letters(parts: [Label]) {

@@ -19,11 +19,14 @@ b { font-variant: small-caps; letter-spacing: 0.03em }
 
 @media print {
   .plate { zoom: 0.62 }
-  .plate .figures { --drawing-height: 21rem }
+  .plate .figures { --room: 21rem; --drawing-height: var(--room) }
 
   /* The drawings make room for the longer caption, so that the plate still fits one sheet. */
-  .plate .figures.measured { --drawing-height: 17rem }
+  .plate .figures.measured { --room: 17rem }
 
   /* One that isn't named has another line there, and may list marks that a tear ruled out. */
-  .plate .figures.measured.unnamed { --drawing-height: 14rem }
+  .plate .figures.measured.unnamed { --room: 14rem }
+
+  /* A note on the glue takes one more line. */
+  .plate .figures:has(:global(.glue-note)) { --drawing-height: calc(var(--room) - 1.3rem) }
 }

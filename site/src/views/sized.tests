@@ -187,3 +187,15 @@ test "on paper, a plate that isn't named is no longer at her size than at stock 
   tab.visit("{plate}&size=120x60x180x0.4mm")
   expect tab.is_visible(not_named) and tab.bounding_box(css(".plate")).height <= at_stock_size
 }
+
+test "on paper, the hang tab's note on its glue takes its room from the drawing" {
+  set_time_limit(120s)
+  size = each("", "&size=80x40x120x0.4mm")
+  tab = open_tab("/?plate=hang_tab{size}")
+  tab.resize(740, 1000)
+  tab.set_printing(true)
+  with_note =
+    tab.bounding_box(css(".pattern .flat")).height + tab.bounding_box(css(".glue-note")).height
+  tab.visit("/?plate=reverse_tuck{size}")
+  expect with_note.is_near(tab.bounding_box(css(".pattern .flat")).height, 1.0)
+}
