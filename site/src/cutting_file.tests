@@ -9,6 +9,8 @@ with test_tabs
 const button = "Download the pattern"
 const trial = "Cut a trial before production."
 const warning = "Don't copy this pattern as it stands."
+const lining_note = "Glue the header lining on the unprinted side."
+const draw_first = "Press Draw it first."
 
 // The file's name and its text.
 fn download(tab: BrowserTab) -> (Text, Text) {
@@ -70,9 +72,10 @@ test "every style's file is the same but for its notes, whether or not the style
     tab.visit("{answers}&{size}&plate={style.name}")
     (unnamed_name, unnamed) = download(tab)
     expect unnamed_name == name
-    cautions: List<Text> = if answers == naming(other) { [warning, trial] } else { [trial] }
-    expect notes(unnamed)[..3] == [style.title, notes(named)[1], not_named]
-    expect notes(unnamed)[3..] == cautions
+    var expected: List<Text> = [style.title, notes(named)[1], not_named]
+    if answers == naming(other) { expected.push(warning) }
+    if style == :hang_tab { expected.push(lining_note) }
+    expect notes(unnamed) == expected + [trial]
     for group in ["cut", "crease", "glue"] { expect paths(unnamed, group) == paths(named, group) }
     expect paths(unnamed, "cut").join("") == tab.attribute(css(".blank .cut"), "d")
   }
@@ -223,8 +226,6 @@ test "every plate's file has the warning just when that plate shows a mark that 
   }
 }
 
-const draw_first = "Press Draw it first."
-
 // What follows Draw it and Clear measurements.
 fn offered(tab: BrowserTab) -> List<Text> { tab.texts(css(".measuring .row > *"))[2..] }
 
@@ -288,8 +289,6 @@ test "whatever she does, a download is for the size in the fields, and is there 
     }
   }
 }
-
-const lining_note = "Glue the header lining on the unprinted side."
 
 fn caption(tab: BrowserTab) -> List<Text> { tab.texts(css(".pattern figcaption p")) }
 
