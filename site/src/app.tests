@@ -2,8 +2,7 @@ import test_tabs { css, open_tab, wait }
 import ./pattern/outlines { closed_paths }
 import ./rules/questions { Question, Sign }
 import ./solid/examples { example_of }
-import ./views/measuring { draw_at }
-import ./views/sized { figures }
+import ./testing/page { draw_at, figures, mark_button }
 
 with test_tabs
 
@@ -128,7 +127,7 @@ test "measurements outlast every answer, check, change and Undo, until there's a
   for target in [
     "A tray with no lid",
     "Slanting creases at the corners",
-    css("[aria-label=Floor] button", text: "Differs"),
+    mark_button("Floor", "Differs"),
     "Roll-end tray",
     "← Back to your sample",
     "Change Walls",
@@ -152,7 +151,7 @@ test "a double click on Undo brings back her gable carrier, with her check and h
   tab = open_tab("/")
   tab.resize(width, height)
   tab.click("A peaked roof with a handle")
-  tab.click(css("[aria-label=Floor] button", text: "Differs"))
+  tab.click(mark_button("Floor", "Differs"))
   draw_at(tab, "180", "100", "120", "0.6")
   for target in ["Change Shape", "A band, open at both ends"] { tab.click(target) }
   tab.double_click("Undo")
@@ -187,6 +186,6 @@ test "a double click on Start a new sample gives the first question, and no plat
 test "a double click on How to look leaves it open" {
   set_time_limit(120s)
   tab = open_tab("/?answers=peaked")
-  tab.double_click(css("[aria-label=Floor] button", text: "How to look"))
+  tab.double_click(mark_button("Floor", "How to look"))
   expect tab.texts(css(".help figcaption")) == ["Loose flaps, locked by a tongue"]
 }

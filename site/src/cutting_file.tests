@@ -1,41 +1,22 @@
 import test_tabs { BrowserTab, css, open_tab }
 import ./rules/measurements { Measure }
 import ./solid/folding { is_glued_on_the_back }
-import ./views/measuring { draw_at, fields }
-import ./views/sized { figures, naming, not_named }
+import ./testing/downloads {
+  between, download_button, downloaded, downloaded_notes, notes, paths, trial,
+}
+import ./testing/page {
+  address_naming, caption, draw_at, fields, figures, lining_note, mark_button, not_named, warning,
+}
 
 with test_tabs
 
-const button = "Download the pattern"
-const trial = "Cut a trial before production."
-const warning = "Don't copy this pattern as it stands."
-const lining_note = "Glue the header lining on the unprinted side."
 const draw_first = "Press Draw it first."
-
-// The file's name and its text.
-fn download(tab: BrowserTab) -> (Text, Text) {
-  tab.click(button)
-  file = tab.downloads().last() else panic("nothing was saved")
-  (file.name, file.text())
-}
-
-fn between(text: Str, start: Str, end: Str) -> List<Text> {
-  text.split_text(start).list()[1..].map(rest => "{rest.cut_text(end).0}")
-}
-
-fn paths(svg: Str, group: Str) -> List<Text> {
-  between(between(svg, "<g id=\"{group}\"", "</g>")[0], "<path d=\"", "\"")
-}
-
-fn notes(svg: Str) -> List<Text> {
-  between(svg, "<text ", "/text>").map(line => between(line, ">", "<")[0].replace("&#39;", "'"))
-}
 
 test "a sleeve's file has one cut outline, four creases and a glue patch, at true size" {
   tab = open_tab("/?answers=band")
-  expect not tab.is_visible(button)
+  expect not tab.is_visible(download_button)
   draw_at(tab, "100", "40", "60", "0.5")
-  (name, svg) = download(tab)
+  (name, svg) = downloaded(tab)
   expect name == "open-sleeve-100x40x60.svg"
   expect svg.contains(`width="318mm" height="114mm" viewBox="-169 -10 318 114"`)
   expect between(svg, `<g id="`, `"`) == ["cut", "crease", "glue", "notes"]
@@ -47,14 +28,14 @@ test "a sleeve's file has one cut outline, four creases and a glue patch, at tru
   expect paths(svg, "glue") == ["M-143 10L-155 10L-155 50L-143 50Z"]
   expect between(svg, ` y="`, `"`) == ["76", "82", "88", "94"]
   tab.back()
-  expect not tab.is_visible(button)
+  expect not tab.is_visible(download_button)
 }
 
 test "every style's file has the very cuts and creases that its plate shows" {
   set_time_limit(120s)
   style = each(Style.all)
-  tab = open_tab("{naming(style)}&size=600x599.99x299.5x2.75mm")
-  (name, svg) = download(tab)
+  tab = open_tab("{address_naming(style)}&size=600x599.99x299.5x2.75mm")
+  (name, svg) = downloaded(tab)
   expect name.ends_with("-600x599.99x299.5.svg") and notes(svg)[0] == style.title
   for group in ["cut", "crease"] {
     expect paths(svg, group).join("") == tab.attribute(css(".blank .{group}"), "d")
@@ -65,15 +46,15 @@ test "every style's file is the same but for its notes, whether or not the style
   set_time_limit(120s)
   style = each(Style.all)
   size = "size=300x200.5x90x1.25mm"
-  tab = open_tab("{naming(style)}&{size}")
-  (name, named) = download(tab)
+  tab = open_tab("{address_naming(style)}&{size}")
+  (name, named) = downloaded(tab)
   other = if style == :sleeve { Style.gable } else { :sleeve }
-  for answers in ["/?answers=", naming(other)] {
+  for answers in ["/?answers=", address_naming(other)] {
     tab.visit("{answers}&{size}&plate={style.name}")
-    (unnamed_name, unnamed) = download(tab)
+    (unnamed_name, unnamed) = downloaded(tab)
     expect unnamed_name == name
     var expected: List<Text> = [style.title, notes(named)[1], not_named]
-    if answers == naming(other) { expected.push(warning) }
+    if answers == address_naming(other) { expected.push(warning) }
     if style == :hang_tab { expected.push(lining_note) }
     expect notes(unnamed) == expected + [trial]
     for group in ["cut", "crease", "glue"] { expect paths(unnamed, group) == paths(named, group) }
@@ -86,26 +67,26 @@ test "the notes have the line under the title, and the warning while a mark diff
   size = "Width 180 × Depth 100 × Height 120 mm, Board 0.6 mm"
   tab = open_tab("/?answers=peaked")
   draw_at(tab, "180", "100", "120", "0.6")
-  expect notes(download(tab).1)
+  expect downloaded_notes(tab)
     == ["Gable carrier", size, "Not yet confirmed: 7 field marks to check.", trial]
-  tab.click(css("[aria-label=Floor] button", text: "Differs"))
+  tab.click(mark_button("Floor", "Differs"))
   if each(false, true) {
     tab.click("Snap-lock bottom")
     expect fields(tab) == ["180", "100", "120", "0.6"] and tab.count(css(".sized")) == 1
-    expect notes(download(tab).1) == ["Snap-lock bottom", size, not_named, warning, trial]
+    expect downloaded_notes(tab) == ["Snap-lock bottom", size, not_named, warning, trial]
     tab.click("← Back to your sample")
   }
 
   expect fields(tab) == ["180", "100", "120", "0.6"]
-  expect notes(download(tab).1)
+  expect downloaded_notes(tab)
     == ["Gable carrier", size, "Closest style only. Your sample differs in: Floor.", warning, trial]
 }
 
 test "there's no file while the named style can't take her measurements" {
   tab = open_tab("/?answers=creased_floor&size=40x80x120x0.5mm")
-  expect not tab.is_visible(button)
+  expect not tab.is_visible(download_button)
   draw_at(tab, "80", "40", "120", "0.5")
-  expect download(tab).0 == "crash-lock-bottom-80x40x120.svg"
+  expect downloaded(tab).0 == "crash-lock-bottom-80x40x120.svg"
 }
 
 test "in a tie she gets a file of each style, and then the key names one at that size" {
@@ -125,10 +106,10 @@ test "in a tie she gets a file of each style, and then the key names one at that
 
   expect tab.texts(css("h2")) == ["2 styles still fit"]
   tab.click(css(".suspects a", text: "Economy seal end"))
-  expect fields(tab) == ["", "", "", ""] and not tab.is_visible(button)
+  expect fields(tab) == ["", "", "", ""] and not tab.is_visible(download_button)
   draw_at(tab, "190", "55", "280", "0.5")
   expect tab.texts(css("h2")) == ["Economy seal end"] and figures(tab) == creased
-  (name, economy) = download(tab)
+  (name, economy) = downloaded(tab)
   expect name == "economy-seal-end-190x55x280.svg"
   expect notes(economy) == ["Economy seal end", size, not_named, trial]
   expect tab.is_visible(not_named) and tab.count(css(".standing, .checker")) == 0
@@ -139,7 +120,7 @@ test "in a tie she gets a file of each style, and then the key names one at that
   expect figures(tab) == creased
   tab.reload()
   expect figures(tab) == creased
-  (full_name, full) = download(tab)
+  (full_name, full) = downloaded(tab)
   expect full_name == "full-overlap-seal-end-190x55x280.svg"
   expect paths(full, "cut") != paths(economy, "cut")
 
@@ -148,7 +129,7 @@ test "in a tie she gets a file of each style, and then the key names one at that
   }
 
   expect tab.texts(css("h2")) == ["Economy seal end"] and figures(tab) == creased
-  expect notes(download(tab).1)
+  expect downloaded_notes(tab)
     == ["Economy seal end", size, "Not yet confirmed: 5 field marks to check.", trial]
   expect not tab.is_visible(not_named)
 }
@@ -156,14 +137,14 @@ test "in a tie she gets a file of each style, and then the key names one at that
 test "before the first answer, a sleeve gives a named sleeve's file, and the key stays unstarted" {
   set_time_limit(120s)
   tab = open_tab("/?answers=band&size=100x40x60x0.5mm")
-  named = download(tab).1
+  named = downloaded(tab).1
   tab.visit("/")
   tab.click("Open sleeve")
   draw_at(tab, "100", "40", "60", "0.5")
-  unnamed = download(tab).1
+  unnamed = downloaded(tab).1
   for group in ["cut", "crease", "glue"] { expect paths(unnamed, group) == paths(named, group) }
   tab.back()
-  expect tab.texts(css("h2")) == ["Open sleeve"] and not tab.is_visible(button)
+  expect tab.texts(css("h2")) == ["Open sleeve"] and not tab.is_visible(download_button)
   expect figures(tab) == [] and tab.count(css(".pattern .ink .cut")) == 5
   draw_at(tab, "100", "40", "60", "0.5")
   tab.click("← Back to your sample")
@@ -171,7 +152,7 @@ test "before the first answer, a sleeve gives a named sleeve's file, and the key
   expect tab.texts(css(".field h3")) == ["14 of 14 styles still possible"]
 }
 
-fn warnings(tab: BrowserTab) -> Int { notes(download(tab).1).count(note => note == warning) }
+fn warnings(tab: BrowserTab) -> Int { downloaded_notes(tab).count(note => note == warning) }
 
 test "a style that her answers rule out has the warning in its file, and the named one hasn't" {
   set_time_limit(120s)
@@ -180,7 +161,7 @@ test "a style that her answers rule out has the warning in its file, and the nam
   draw_at(tab, "120", "60", "180", "0.4")
   expect tab.texts(css("h2")) == ["Snap-lock bottom"] and warnings(tab) == 0
   tab.click("Crash-lock bottom")
-  expect notes(download(tab).1) == ["Crash-lock bottom", size, not_named, warning, trial]
+  expect downloaded_notes(tab) == ["Crash-lock bottom", size, not_named, warning, trial]
 
   // The plate only has the mark.
   expect tab.count(css(".check.differs")) == 1 and not tab.is_visible(warning)
@@ -203,7 +184,7 @@ test "her check adds the warning to the named style's file, and another's has it
   tab = open_tab("/?answers=peaked")
   draw_at(tab, "180", "100", "120", "0.6")
   for (choice, in_gable) in [("", 0), ("Differs", 1), ("Clear", 0)] {
-    if choice != "" { tab.click(css("[aria-label=Floor] button", text: choice)) }
+    if choice != "" { tab.click(mark_button("Floor", choice)) }
     expect warnings(tab) == in_gable
     tab.click("Snap-lock bottom")
     expect warnings(tab) == 1
@@ -238,15 +219,15 @@ test "there's no download while the fields hold anything but the size that's dra
   expect tab.address() == "/?answers=band&size=100x40x60x0.5mm"
   tab.type("Board", "0,5")
   tab.type("Width", "100.0")
-  expect offered(tab) == [button]
+  expect offered(tab) == [download_button]
   tab.type("Board", "9")
   tab.click("Draw it")
   expect tab.texts(css("label:has([aria-invalid=true])")) == ["Board"]
   expect offered(tab) == [draw_first]
   tab.type("Board", "1")
   tab.click("Draw it")
-  expect offered(tab) == [button] and figures(tab) == ["99", "39", "60"]
-  expect notes(download(tab).1)[1] == "Width 100 × Depth 40 × Height 60 mm, Board 1 mm"
+  expect offered(tab) == [download_button] and figures(tab) == ["99", "39", "60"]
+  expect downloaded_notes(tab)[1] == "Width 100 × Depth 40 × Height 60 mm, Board 1 mm"
 }
 
 type Step = enter(Measure, u8) | draw | clear | back | other_tray
@@ -285,12 +266,11 @@ test "whatever she does, a download is for the size in the fields, and is there 
     match tab.texts(css(".sizes")).first() {
       none => expect offered(tab) == []
       some(drawn) if numbers_in(drawn) != typed => expect offered(tab) == [draw_first]
-      else => expect offered(tab) == [button] and numbers_in(notes(download(tab).1)[1]) == typed
+      else =>
+        expect offered(tab) == [download_button] and numbers_in(downloaded_notes(tab)[1]) == typed
     }
   }
 }
-
-fn caption(tab: BrowserTab) -> List<Text> { tab.texts(css(".pattern figcaption p")) }
 
 test "a hang tab's caption and file say which side of the lining to glue, and the patch stays put" {
   set_time_limit(120s)
@@ -305,7 +285,7 @@ test "a hang tab's caption and file say which side of the lining to glue, and th
     }
   }
 
-  svg = download(tab).1
+  svg = downloaded(tab).1
   expect notes(svg) == ["Hang-tab tuck end", size, not_named, lining_note, trial]
   expect paths(svg, "glue") == [
     "M-123.2 10L-135.2 10L-135.2 109.6L-123.2 109.6Z",
@@ -313,9 +293,9 @@ test "a hang tab's caption and file say which side of the lining to glue, and th
   ]
   tab.click("Reverse tuck end")
   expect not caption(tab).has(lining_note)
-  expect notes(download(tab).1) == ["Reverse tuck end", size, not_named, trial]
+  expect downloaded_notes(tab) == ["Reverse tuck end", size, not_named, trial]
   tab.visit("/?answers=band&size=80x40x120x0.4mm&plate=hang_tab")
-  expect notes(download(tab).1)[2..] == [not_named, warning, lining_note, trial]
+  expect downloaded_notes(tab)[2..] == [not_named, warning, lining_note, trial]
 }
 
 test "a pattern says to glue the unprinted side just when folding it shows the need" {
@@ -325,7 +305,7 @@ test "a pattern says to glue the unprinted side just when folding it shows the n
   at_stock_size = caption(tab)
   draw_at(tab, "200", "150", "60", "1")
   expected = if is_glued_on_the_back(style) { 1 } else { 0 }
-  for lines in [at_stock_size, caption(tab), notes(download(tab).1)] {
+  for lines in [at_stock_size, caption(tab), downloaded_notes(tab)] {
     expect lines.count(line => line.ends_with("on the unprinted side.")) == expected
   }
 }

@@ -4,7 +4,7 @@ import test_tabs { BrowserTab, css, open_tab }
 import ./pattern/panels { panels_of }
 import ./rules/questions { Sign, Stage, instruction }
 import ./rules/traits { sign_of }
-import ./views/measuring { draw_at }
+import ./testing/page { draw_at, mark_button }
 
 with test_tabs
 
@@ -220,7 +220,7 @@ test "her checks agree with the model as she makes them, changes an answer and u
     if unseen.is_empty() { break }
     question = unseen[mark % unseen.size]
     label = ["Matches", "Differs", "Clear"][choice % if pressed.has(question) { 3 } else { 2 }]
-    tab.click(css("[aria-label='{question.topic}'] button", text: label))
+    tab.click(mark_button(question.topic, label))
     if label == "Clear" { pressed.swap_remove(question) } else { pressed[question] = label }
   }
 

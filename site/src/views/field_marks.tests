@@ -1,14 +1,12 @@
 import test_tabs { BrowserTab, css, in_row, open_tab }
 import ../rules/questions { Question, instruction }
 import ../rules/traits { sign_of }
+import ../testing/page { mark_button, warning }
 
 with test_tabs
 
 const gable_topics = ["Body", "Underside", "Header", "Walls", "Tucks", "Floor", "Corners"]
 const confirmed = "Confirmed: every field mark matches."
-const warning = "Don't copy this pattern as it stands."
-
-fn button(topic: Str, label: Str) -> Text { css("[aria-label='{topic}'] button", text: label) }
 
 fn line(tab: BrowserTab) -> Text { tab.texts(css(".standing")).join(" | ") }
 
@@ -25,7 +23,7 @@ test "a gable carrier is confirmed by its seventh match, and Back takes one back
       expect line(tab) == "Not yet confirmed: 1 field mark to check."
     }
 
-    target = button(topic, "Matches")
+    target = mark_button(topic, "Matches")
     if uses_keyboard { tab.press_in(target, "enter") } else { tab.click(target) }
     expect tab.is_focused(target)
     expect tab.texts(css(".reply")) == ["A peaked roof with a handle"]
@@ -41,8 +39,8 @@ test "a gable carrier is confirmed by its seventh match, and Back takes one back
 test "marks that differ are named in the plate's order, until she switches or clears them" {
   set_time_limit(120s)
   tab = open_tab("/?answers=peaked")
-  tab.click(button("Floor", "Differs"))
-  tab.click(button("Header", "Differs"))
+  tab.click(mark_button("Floor", "Differs"))
+  tab.click(mark_button("Header", "Differs"))
   match each(0..3) {
     0 => tab.reload()
     1 => {
@@ -58,8 +56,8 @@ test "marks that differ are named in the plate's order, until she switches or cl
 
   expect line(tab) == "Closest style only. Your sample differs in: Header, Floor."
   expect tab.texts(css(".pattern .caution")) == [warning]
-  tab.click(button("Header", "Matches"))
-  tab.click(button("Floor", "Clear"))
+  tab.click(mark_button("Header", "Matches"))
+  tab.click(mark_button("Floor", "Clear"))
   expect line(tab) == "Not yet confirmed: 6 field marks to check." and not tab.is_visible(warning)
   expect tab.texts(css("[aria-pressed=true]")) == ["Matches"]
   expect tab.is_focused(css("[aria-label=Floor]"))
@@ -71,7 +69,7 @@ test "the line, the warning and her checks are printed, and the buttons aren't" 
   tab = open_tab(
     "/?answers=peaked&checks=side_seam-matches.tongued_floor-differs.no_peg_hole-differs{plate}"
   )
-  if each(false, true) { tab.click(button("Floor", "How to look")) }
+  if each(false, true) { tab.click(mark_button("Floor", "How to look")) }
   tab.set_printing(true)
   expect line(tab) == "Closest style only. Your sample differs in: Header, Floor."
   expect tab.is_visible(warning) and tab.texts(css(".marks button, .help")) == []
@@ -84,7 +82,7 @@ test "the named style's plate has her checks when she comes to it from another, 
   tab.click(each("Snap-lock bottom", "Change Floor"))
   tab.click("Crash-lock bottom")
   expect line(tab) == "Closest style only. Your sample differs in: Header."
-  tab.click(button("Walls", "Differs"))
+  tab.click(mark_button("Walls", "Differs"))
   expect line(tab) == "Closest style only. Your sample differs in: Header, Walls."
   expect tab.is_visible(warning) and tab.is_visible("← Back to your sample")
 }
@@ -97,7 +95,7 @@ test "a style that's only one of those left has no line and no choices" {
 
 test "the same choice again isn't another step" {
   tab = open_tab("/?answers=peaked")
-  for _ in 0..2 { tab.click(button("Body", "Matches")) }
+  for _ in 0..2 { tab.click(mark_button("Body", "Matches")) }
   expect line(tab) == "Not yet confirmed: 6 field marks to check."
   tab.back()
   expect line(tab) == "Not yet confirmed: 7 field marks to check."
@@ -121,7 +119,7 @@ test "a link can't check a mark that's seen, missing, another style's, under glu
 test "a confirmed link that's cut short anywhere among its checks isn't confirmed" {
   set_time_limit(20m)
   tab = open_tab("/?answers=peaked")
-  for topic in gable_topics { tab.click(button(topic, "Matches")) }
+  for topic in gable_topics { tab.click(mark_button(topic, "Matches")) }
   link = tab.address()
   for size in "/?answers=peaked".size..=link.size {
     tab.visit(link[..size])
@@ -135,7 +133,7 @@ const locked_box = "/?answers=box.side_seam.tucked_top.locked_under"
 test "checks last through a change that leaves the same style named" {
   tab = open_tab("{locked_box}.creased_floor")
   expect left_to_check(tab) == "Header: Walls: Tucks: Corners:"
-  for target in [button("Walls", "Matches"), "Change Body", "Can't tell"] { tab.click(target) }
+  for target in [mark_button("Walls", "Matches"), "Change Body", "Can't tell"] { tab.click(target) }
   expect tab.texts(css("h2")) == ["Crash-lock bottom"]
   expect tab.texts(css("[aria-label=Walls] [aria-pressed=true]")) == ["Matches"]
   expect line(tab) == "Not yet confirmed: 4 field marks to check."
@@ -145,7 +143,11 @@ test "checks last through a change that leaves the same style named" {
 
 test "a change to another style drops the checks, says so, and can be undone" {
   tab = open_tab("{locked_box}.creased_floor")
-  for target in [button("Header", "Differs"), "Change Floor", "Loose flaps, locked by a tongue"] {
+  for target in [
+    mark_button("Header", "Differs"),
+    "Change Floor",
+    "Loose flaps, locked by a tongue",
+  ] {
     tab.click(target)
   }
 
@@ -161,8 +163,8 @@ test "a change to another style drops the checks, says so, and can be undone" {
 test "a clear answer replaces its own mark's check, and no other" {
   tab = open_tab("{locked_box}.cant_tell-floor.stays_paired")
   expect left_to_check(tab) == "Header: Walls: Tucks: Floor: Corners:"
-  tab.click(button("Floor", "Differs"))
-  tab.click(button("Walls", "Matches"))
+  tab.click(mark_button("Floor", "Differs"))
+  tab.click(mark_button("Walls", "Matches"))
   tab.click("Change Floor")
   tab.click("Glued flaps with two slanting creases")
   expect tab.is_visible(
@@ -187,7 +189,7 @@ test "she can see a mark's drawing, and how to look for it, without leaving the 
   tab = open_tab(locked_box)
   outline = tab.attribute(css(".choice:last-child g:last-child .edge"), "d")
   tab.visit("/?answers=peaked")
-  tab.click(button("Floor", "How to look"))
+  tab.click(mark_button("Floor", "How to look"))
   expect tab.texts(css(".help figcaption")) == ["Loose flaps, locked by a tongue"]
   expect outline is not none and tab.attribute(css(".help g:last-child .edge"), "d") == outline
   expect tab.has_text(css(".help"), "look straight down")
@@ -200,7 +202,7 @@ test "no check asks her to damage a carton, even one that's glued shut" {
   asked = [Question.shape, :body, :top, :underside, :header, :walls, :end_edge, :tucks, :corners]
   expect tab.count(css(".checker")) == asked.size
   for question in asked {
-    tab.click(button(question.topic, "How to look"))
+    tab.click(mark_button(question.topic, "How to look"))
     expect tab.texts(css(".help svg + figcaption")) == [sign_of(question, :economy_seal).label]
     expect tab.has_text(css(".help"), instruction(question))
     expect tab.has_text(css(".help"), "from the inside")
@@ -213,7 +215,7 @@ test "the warning doesn't move the button that she has just pressed" {
   set_time_limit(120s)
   tab = open_tab("/?answers=peaked")
   tab.resize(1280, 1600)
-  differs = button("Floor", "Differs")
+  differs = mark_button("Floor", "Differs")
   before = tab.bounding_box(differs).y
   tab.click(differs)
   expect tab.is_visible(warning) and (tab.bounding_box(differs).y - before).abs() < 1.0

@@ -1,20 +1,7 @@
-import test_tabs { BrowserTab, css, open_tab }
+import test_tabs { css, open_tab }
+import ../testing/page { draw_at, fields, mark_button, problems }
 
 with test_tabs
-
-pub fn draw_at(tab: BrowserTab, width: Str, depth: Str, height: Str, board: Str) {
-  for (label, text) in [("Width", width), ("Depth", depth), ("Height", height), ("Board", board)] {
-    tab.type(label, text)
-  }
-
-  tab.click("Draw it")
-}
-
-pub fn fields(tab: BrowserTab) -> List<Text> {
-  ["Width", "Depth", "Height", "Board"].map(label => tab.value(label))
-}
-
-pub fn problems(tab: BrowserTab) -> List<Text> { tab.texts(css(".problems p")) }
 
 const drawn_sleeve = "/?answers=band&size=100x40x60x0.5mm"
 
@@ -90,7 +77,7 @@ test "a style's own limit is drawn, and a hundredth past it is refused" {
 test "a check leaves what she's typing, and Clear empties it even if nothing was drawn" {
   tab = open_tab(each("/?answers=band", drawn_sleeve))
   draw_at(tab, "abc", "41", "", "")
-  tab.click(css("[aria-label=Body] button", text: "Matches"))
+  tab.click(mark_button("Body", "Matches"))
   expect fields(tab) == ["abc", "41", "", ""] and problems(tab).size == 3
   tab.click("Clear measurements")
   expect fields(tab) == ["", "", "", ""] and problems(tab) == []

@@ -1,5 +1,5 @@
 import test_tabs { BrowserTab, css, open_tab, wait }
-import ./measuring { draw_at }
+import ../testing/page { draw_at }
 
 with test_tabs
 

@@ -1,18 +1,8 @@
-import test_tabs { BrowserTab, css, open_tab }
-import ../rules/questions { Question }
+import test_tabs { css, open_tab }
 import ../rules/styles { Style }
-import ../rules/traits { sign_of }
-import ./measuring { draw_at, fields, problems }
+import ../testing/page { address_naming, caption, draw_at, fields, figures, not_named, problems }
 
 with test_tabs
-
-pub const not_named = "The key hasn't named this style for your sample."
-
-pub fn naming(style: Style) -> Text {
-  "/?answers=" + Question.all.map(question => "{sign_of(question, style).name}").join(".")
-}
-
-pub fn figures(tab: BrowserTab) -> List<Text> { tab.texts(css(".dimension text")) }
 
 test "a sleeve is drawn at her size, until Back gives the stock pattern" {
   tab = open_tab("/")
@@ -72,7 +62,7 @@ test "a style that can't take her measurements keeps them, says why, and is at s
 test "every style draws a middling size and a large one, and the plain tubes a small one" {
   set_time_limit(120s)
   style = each(Style.all)
-  tab = open_tab(naming(style))
+  tab = open_tab(address_naming(style))
   (middling, large) = match style {
     :sleeve => ("139.5 99.5 40", "597 397 150")
     :four_corner | :roll_end_tray => ("99.5 39.75 139.5", "397 148.5 597")
@@ -162,7 +152,7 @@ test "at her size, the caption says if the style isn't named, on screen and on p
     ("answers=", false),
   ] {
     tab.visit("/?{query}&plate=sleeve")
-    expect tab.texts(css(".pattern figcaption p")).has(not_named) == is_said
+    expect caption(tab).has(not_named) == is_said
   }
 }
 

@@ -1,5 +1,5 @@
 import test_tabs { css, open_tab }
-import ./sized { naming }
+import ../testing/page { address_naming }
 
 with test_tabs
 
@@ -11,7 +11,7 @@ test "the drawing names the three sizes, and its words say what's special about 
     (Style.six_corner, "along the walls that collapse. Both leave out the lid."),
     (Style.mailer, "along the walls that roll."),
   )
-  tab = open_tab(naming(style))
+  tab = open_tab(address_naming(style))
   expect tab.texts(css(".where text")) == ["Width", "Depth", "Height"]
   expect tab.has_text(css(".where"), words)
   expect tab.has_text(css(".where"), "Don't tear or unglue anything.")
