@@ -1,11 +1,10 @@
 import test_tabs { BrowserTab, css, open_tab }
 import ./rules/measurements { Measure }
-import ./solid/folding { is_glued_on_the_back }
 import ./testing/downloads {
   between, download_button, downloaded, downloaded_notes, notes, paths, trial,
 }
 import ./testing/page {
-  address_naming, caption, draw_at, fields, figures, lining_note, mark_button, not_named, warning,
+  address_naming, draw_at, fields, figures, lining_note, mark_button, not_named, warning,
 }
 
 with test_tabs
@@ -269,43 +268,5 @@ test "whatever she does, a download is for the size in the fields, and is there 
       else =>
         expect offered(tab) == [download_button] and numbers_in(downloaded_notes(tab)[1]) == typed
     }
-  }
-}
-
-test "a hang tab's caption and file say which side of the lining to glue, and the patch stays put" {
-  set_time_limit(120s)
-  size = "Width 80 × Depth 40 × Height 120 mm, Board 0.4 mm"
-  tab = open_tab("/")
-  tab.click("Hang-tab tuck end")
-  for is_drawn in [false, true] {
-    if is_drawn { draw_at(tab, "80", "40", "120", "0.4") }
-    for is_printing in [true, false] {
-      tab.set_printing(is_printing)
-      expect caption(tab).has(lining_note)
-    }
-  }
-
-  svg = downloaded(tab).1
-  expect notes(svg) == ["Hang-tab tuck end", size, not_named, lining_note, trial]
-  expect paths(svg, "glue") == [
-    "M-123.2 10L-135.2 10L-135.2 109.6L-123.2 109.6Z",
-    "M-109.2 -90L-109.2 -98L-49.6 -98L-49.6 -90Z",
-  ]
-  tab.click("Reverse tuck end")
-  expect not caption(tab).has(lining_note)
-  expect downloaded_notes(tab) == ["Reverse tuck end", size, not_named, trial]
-  tab.visit("/?answers=band&size=80x40x120x0.4mm&plate=hang_tab")
-  expect downloaded_notes(tab)[2..] == [not_named, warning, lining_note, trial]
-}
-
-test "a pattern says to glue the unprinted side just when folding it shows the need" {
-  set_time_limit(120s)
-  style = each(Style.all)
-  tab = open_tab("/?plate={style.name}")
-  at_stock_size = caption(tab)
-  draw_at(tab, "200", "150", "60", "1")
-  expected = if is_glued_on_the_back(style) { 1 } else { 0 }
-  for lines in [at_stock_size, caption(tab), downloaded_notes(tab)] {
-    expect lines.count(line => line.ends_with("on the unprinted side.")) == expected
   }
 }

@@ -1,5 +1,6 @@
-import ./dimensions { sized, sizes_of }
-import ./outlines { do_cross, hair, is_inside, is_on_edge, point, sides }
+import ../testing/geometry { do_cross, hair, is_inside, is_on_edge, sides }
+import ../testing/sizes { sized, sizes_of }
+import ./outlines { point }
 
 fn area(outline: Outline) -> F64 { sides(outline).sum(((from, to)) => from.cross(to)).abs() / 2 }
 

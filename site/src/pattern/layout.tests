@@ -1,6 +1,7 @@
 import ../rules/styles { Style }
-import ./dimensions { sized, sizes_of, stock }
-import ./outlines { do_cross, encloses, is_on_edge }
+import ../testing/geometry { do_cross, encloses, is_on_edge }
+import ../testing/sizes { sized, sizes_of }
+import ./dimensions { stock }
 import ./panels { panels_of }
 
 fn bounds(panel: Panel, size: Dimensions) -> (Point, Point) {

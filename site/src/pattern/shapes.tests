@@ -1,6 +1,7 @@
 import ../rules/styles { Style }
-import ./dimensions { sized, sizes_of }
-import ./outlines { bounds, hair }
+import ../testing/geometry { hair }
+import ../testing/sizes { sized, sizes_of }
+import ./outlines { bounds }
 
 // How far the flap goes out from its hinge.
 fn reach_of(flap: Flap, size: Dimensions) -> F64 { bounds(shape_of(flap, size).outline).1.y }

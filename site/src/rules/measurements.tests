@@ -1,6 +1,4 @@
-pub fn measured(width: Str, depth: Str, height: Str, board: Str) -> Measurements {
-  Entries { width, depth, height, board }.read()
-}
+import ../testing/sizes { measured }
 
 test "a size is a number from 15 to 600, with up to two decimals" {
   bad = each("14.99", "600.01", "80.125", "abc", "", "-80", "1e3", "NaN", "99999999999999999999")

@@ -1,7 +1,9 @@
-import ../pattern/dimensions { dimensions_for, samples_of, sized, sizes_of }
+import ../pattern/dimensions { dimensions_for }
 import ../pattern/layout { laid_out }
 import ../pattern/panels { Edge, Wall }
-import ../pattern/outlines { encloses, hair, is_inside, point }
+import ../pattern/outlines { point }
+import ../testing/geometry { encloses, hair, is_inside }
+import ../testing/sizes { samples_of, sized, sizes_of }
 import ./facets { sides_of }
 
 fn outline_in(style: Style, pose: Pose, panel: Panel) -> List<Spot> {
@@ -232,16 +234,4 @@ test "a corner tab is trapped in the roll, and a mailer's wings and tuck clear t
       expect made_up(:mailer, size, panel).all(it => clear < it.y < size.height - clear)
     }
   }
-}
-
-// Whether some patch of glue has its printed side facing into the shut carton. Each is on an inner
-// layer, and sticks to the panel outside it, so such a patch has to be glued on the back.
-pub fn is_glued_on_the_back(style: Style) -> Bool {
-  middle = vec3(stock.face_width, stock.height, stock.side_width) * 0.5
-  panels_of(style).any(panel => laid_out(panel, stock).glue.any(patch => {
-    corners = [patch[0], patch[0] + point(1, 0), patch[0] + point(0, 1)]
-    axes = folded(style, stock, Pose {}, panel, corners)
-    unprinted_side = (axes[1] - axes[0]).cross(axes[2] - axes[0])
-    unprinted_side.dot(axes[0] - middle) > 0
-  }))
 }

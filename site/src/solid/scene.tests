@@ -1,21 +1,12 @@
-import ../pattern/dimensions { sizes_of }
+import ../testing/geometry { is_inside }
+import ../testing/sizes { sizes_of }
 
-// The patch that's left showing at a point, found by counting the edges to the left of it.
+// The patch that's left showing at a point. A point in a hole is inside two of a patch's loops.
 fn showing_at(scene: Scene, x: F64, y: F64) -> Surface? {
   scene.patches()
-    .last_where(patch => patch.loops.sum(corners => crossings(corners, x, y)) % 2 == 1)?.surface
-}
-
-fn crossings(corners: Outline, x: F64, y: F64) -> Int {
-  var count = 0
-  for index, from in corners {
-    to = corners[(index + 1) % corners.size]
-    if (from.y < y) != (to.y < y) and from.mix(to, (y - from.y) / (to.y - from.y)).x < x {
-      count += 1
-    }
-  }
-
-  count
+    .last_where(
+      patch => patch.loops.count(corners => is_inside(point(x, y), corners)) % 2 == 1
+    )?.surface
 }
 
 test "from above, a box shows its lid, a tray its floor, and a sleeve the desk" {

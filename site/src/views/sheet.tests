@@ -2,10 +2,11 @@ import test_tabs { BrowserTab, css, open_tab }
 import ../pattern/blank { blank_of }
 import ../pattern/dimensions { stock }
 import ../pattern/layout { hinge_line, laid_out, parent_of }
-import ../pattern/outlines { Point, closed_paths, is_inside, open_path }
+import ../pattern/outlines { Point, closed_paths, open_path }
 import ../pattern/panels { Panel }
 import ../rules/questions { Sign }
 import ../rules/traits { sign_of }
+import ../testing/geometry { is_inside }
 
 with test_tabs
 

@@ -1,4 +1,5 @@
-// Plane geometry, for the tests of the patterns.
+// Plane geometry, for the tests of the patterns and the drawings.
+import ../pattern/outlines { Point }
 
 pub const hair = 0.0001
 
