@@ -2,7 +2,8 @@ import test_tabs { css, open_tab, wait }
 import ./pattern/outlines { closed_paths }
 import ./rules/questions { Question, Sign }
 import ./solid/examples { example_of }
-import ./testing/page { draw_at, figures, mark_button }
+import ./testing/downloads { download_button, downloaded, downloaded_notes, notes, paths, trial }
+import ./testing/page { draw_at, fields, figures, mark_button, not_named }
 
 with test_tabs
 
@@ -188,4 +189,89 @@ test "a double click on How to look leaves it open" {
   tab = open_tab("/?answers=peaked")
   tab.double_click(mark_button("Floor", "How to look"))
   expect tab.texts(css(".help figcaption")) == ["Loose flaps, locked by a tongue"]
+}
+
+test "in a tie she gets a file of each style, and then the key names one at that size" {
+  set_time_limit(120s)
+  size = "Width 190 × Depth 55 × Height 280 mm, Board 0.5 mm"
+  creased: List<Text> = ["189.5", "54.5", "279.5"]
+  tab = open_tab("/")
+  for reply in [
+    "A closed box",
+    "One seam joins the walls in a tube",
+    "A flap that is glued down",
+    "Can't tell",
+    "Can't tell",
+  ] {
+    tab.click(reply)
+  }
+
+  expect tab.texts(css("h2")) == ["2 styles still fit"]
+  tab.click(css(".suspects a", text: "Economy seal end"))
+  expect fields(tab) == ["", "", "", ""] and not tab.is_visible(download_button)
+  draw_at(tab, "190", "55", "280", "0.5")
+  expect tab.texts(css("h2")) == ["Economy seal end"] and figures(tab) == creased
+  (name, economy) = downloaded(tab)
+  expect name == "economy-seal-end-190x55x280.svg"
+  expect notes(economy) == ["Economy seal end", size, not_named, trial]
+  expect tab.is_visible(not_named) and tab.count(css(".standing, .checker")) == 0
+
+  tab.click("← Back to your sample")
+  expect tab.texts(css(".suspects a")) == ["Full-overlap seal end", "Economy seal end"]
+  tab.click(css(".suspects a", text: "Full-overlap seal end"))
+  expect figures(tab) == creased
+  tab.reload()
+  expect figures(tab) == creased
+  (full_name, full) = downloaded(tab)
+  expect full_name == "full-overlap-seal-end-190x55x280.svg"
+  expect paths(full, "cut") != paths(economy, "cut")
+
+  for target in ["← Back to your sample", "Change Edge of the end", "The inner flap stops short"] {
+    tab.click(target)
+  }
+
+  expect tab.texts(css("h2")) == ["Economy seal end"] and figures(tab) == creased
+  expect downloaded_notes(tab)
+    == ["Economy seal end", size, "Not yet confirmed: 5 field marks to check.", trial]
+  expect not tab.is_visible(not_named)
+}
+
+test "before the first answer, a sleeve gives a named sleeve's file, and the key stays unstarted" {
+  set_time_limit(120s)
+  tab = open_tab("/?answers=band&size=100x40x60x0.5mm")
+  named = downloaded(tab).1
+  tab.visit("/")
+  tab.click("Open sleeve")
+  draw_at(tab, "100", "40", "60", "0.5")
+  unnamed = downloaded(tab).1
+  for group in ["cut", "crease", "glue"] { expect paths(unnamed, group) == paths(named, group) }
+  tab.back()
+  expect tab.texts(css("h2")) == ["Open sleeve"] and not tab.is_visible(download_button)
+  expect figures(tab) == [] and tab.count(css(".pattern .ink .cut")) == 5
+  draw_at(tab, "100", "40", "60", "0.5")
+  tab.click("← Back to your sample")
+  expect tab.texts(css("h2")) == ["1. What shape is the carton?"]
+  expect tab.texts(css(".field h3")) == ["14 of 14 styles still possible"]
+}
+
+test "a change from a crash lock to a snap lock keeps the size, and so does its Undo" {
+  tab = open_tab("/?answers=box.side_seam.tucked_top.locked_under.creased_floor")
+  draw_at(tab, "120", "60", "180", "0.4")
+  expect figures(tab) == ["119.6", "59.6", "179.6"]
+  crash_lock = tab.attribute(css(".blank .cut"), "d")
+  for target in ["Change Floor", "Loose flaps, locked by a tongue"] { tab.click(target) }
+  expect tab.texts(css("h2")) == ["Snap-lock bottom"] and figures(tab) == ["119.6", "59.6", "179.6"]
+  expect tab.attribute(css(".blank .cut"), "d") != crash_lock
+  tab.click("Undo")
+  expect tab.attribute(css(".blank .cut"), "d") == crash_lock
+}
+
+test "its link, cut short anywhere, gives that same size or none" {
+  set_time_limit(120s)
+  link = "/?answers=band&size=100x40x60x0.5mm"
+  tab = open_tab(link)
+  for size in 1..=link.size {
+    tab.visit(link[..size])
+    expect figures(tab) == if size == link.size { ["99.5", "39.5", "60"] } else { [] }
+  }
 }

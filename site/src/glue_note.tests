@@ -1,5 +1,5 @@
 // The note on which side to glue, which goes in both the caption and the file.
-import test_tabs { open_tab }
+import test_tabs { css, open_tab }
 import vectors { vec3 }
 import ./pattern/dimensions { stock }
 import ./pattern/layout { laid_out }
@@ -60,4 +60,16 @@ test "a pattern says to glue the unprinted side just when folding it shows the n
   for lines in [at_stock_size, caption(tab), downloaded_notes(tab)] {
     expect lines.count(line => line.ends_with("on the unprinted side.")) == expected
   }
+}
+
+test "on paper, the hang tab's note on its glue takes its room from the drawing" {
+  set_time_limit(120s)
+  size = each("", "&size=80x40x120x0.4mm")
+  tab = open_tab("/?plate=hang_tab{size}")
+  tab.resize(740, 1000)
+  tab.set_printing(true)
+  with_note =
+    tab.bounding_box(css(".pattern .flat")).height + tab.bounding_box(css(".glue-note")).height
+  tab.visit("/?plate=reverse_tuck{size}")
+  expect with_note.is_near(tab.bounding_box(css(".pattern .flat")).height, 1.0)
 }

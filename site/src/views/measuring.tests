@@ -1,9 +1,11 @@
-import test_tabs { css, open_tab }
-import ../testing/page { draw_at, fields, mark_button, problems }
+import test_tabs { BrowserTab, css, open_tab }
+import ../testing/downloads { between, download_button, downloaded_notes }
+import ../testing/page { draw_at, fields, figures, mark_button, not_named, problems }
 
 with test_tabs
 
 const drawn_sleeve = "/?answers=band&size=100x40x60x0.5mm"
+const draw_first = "Press Draw it first."
 
 test "Back takes back a Draw it or a Clear, and the same size again isn't another step" {
   tab = open_tab("/?answers=band")
@@ -100,4 +102,120 @@ test "what she has typed on one plate and not drawn doesn't follow her to the ne
   expect problems(tab) == ["Height must be at most half the Depth, for the walls to collapse."]
   tab.click("Roll-end tray")
   expect fields(tab) == ["200", "150", "70", "1"] and problems(tab) == []
+}
+
+test "a style that can't take her measurements keeps them, says why, and is at stock size" {
+  set_time_limit(120s)
+  tab = open_tab("/?answers=box.side_seam.tucked_top.tucked_under.no_peg_hole.opposite_walls")
+  draw_at(tab, "40", "80", "120", "0.5")
+  for target in ["Change Underside", "Several flaps that interlock"] { tab.click(target) }
+  tab.reload()
+  expect tab.count(css(".sheet .ink [d='M0 0L0 -60L140 -60L140 0Z']")) == 1
+  tab.click("Glued flaps with two slanting creases")
+  expect fields(tab) == ["40", "80", "120", "0.5"] and figures(tab) == []
+  expect problems(tab) == [
+    "This style can't take your measurements, so the pattern is at stock size.",
+    "Depth must be at most Width, for the floor to lock.",
+  ]
+  draw_at(tab, "80", "40", "120", "0.5")
+  expect problems(tab) == [] and figures(tab) == ["79.5", "39.5", "119.5"]
+  expect tab.count(css(".lookalike .ink [d='M0 0L0 -60L140 -60L140 0Z']")) == 2
+  for target in ["Name another", "A band, open at both ends"] { tab.click(target) }
+  expect fields(tab) == ["", "", "", ""]
+}
+
+test "two trays share one set of measurements, and each keeps to its own limits" {
+  set_time_limit(120s)
+  tab = open_tab("/")
+  for target in ["A tray with no lid", "Roll-end tray"] { tab.click(target) }
+  draw_at(tab, "200", "150", "80", "1")
+  expect tab.texts(css("h2")) == ["Roll-end tray"] and figures(tab) == ["149", "79.5", "199"]
+  tab.click("Four-corner tray")
+  expect fields(tab) == ["200", "150", "80", "1"]
+  expect problems(tab) == [
+    "This style can't take your measurements, so the pattern is at stock size.",
+    "Height must be at most half the Depth, for the walls to collapse.",
+  ]
+  expect figures(tab) == [] and tab.count(css(".pattern .ink .cut")) == 9
+  expect not tab.is_visible(download_button) and not tab.is_visible(not_named)
+  tab.type("Height", "75")
+  tab.click("Draw it")
+  for other in ["Roll-end tray", "Four-corner tray"] {
+    expect figures(tab) == ["149", "74.5", "199"] and problems(tab) == []
+    tab.click(other)
+  }
+
+  (cleared, kept) =
+    each(("Four-corner tray", "Roll-end tray"), ("Roll-end tray", "Four-corner tray"))
+  if cleared == "Roll-end tray" { tab.click(cleared) }
+  tab.click("Clear measurements")
+  expect tab.texts(css("h2")) == [cleared]
+  expect figures(tab) == [] and fields(tab) == ["", "", "", ""]
+  tab.click(kept)
+  expect figures(tab) == [] and fields(tab) == ["", "", "", ""]
+}
+
+// What follows Draw it and Clear measurements.
+fn offered(tab: BrowserTab) -> List<Text> { tab.texts(css(".measuring .row > *"))[2..] }
+
+test "there's no download while the fields hold anything but the size that's drawn" {
+  set_time_limit(120s)
+  tab = open_tab("/?answers=band")
+  draw_at(tab, "100", "40", "60", "0.5")
+  tab.type("Board", "1")
+  expect offered(tab) == [draw_first] and figures(tab) == ["99.5", "39.5", "60"]
+  expect tab.address() == "/?answers=band&size=100x40x60x0.5mm"
+  tab.type("Board", "0,5")
+  tab.type("Width", "100.0")
+  expect offered(tab) == [download_button]
+  tab.type("Board", "9")
+  tab.click("Draw it")
+  expect tab.texts(css("label:has([aria-invalid=true])")) == ["Board"]
+  expect offered(tab) == [draw_first]
+  tab.type("Board", "1")
+  tab.click("Draw it")
+  expect offered(tab) == [download_button] and figures(tab) == ["99", "39", "60"]
+  expect downloaded_notes(tab)[1] == "Width 100 × Depth 40 × Height 60 mm, Board 1 mm"
+}
+
+type Step = enter(Measure, u8) | draw | clear | back | other_tray
+
+// Her size, two other ways to write it, another size, and some that one tray or both refuse.
+table entries_for(measure: Measure) -> [Str; 6] {
+  :width  => ["200", "200.0", " 200 ", "200.01", "", "2000"]
+  :depth  => ["150", "150,00", "0150", "160", "100", "150 mm"]
+  :height => ["70", "70.", "7e1", "60", "80", "70.001"]
+  :board  => ["0.5", "0,5", ".500", "1", "0.05", "9"]
+}
+
+fn numbers(texts: [Text]) -> List<F64?> { texts.map(it => it.trim().replace(",", ".").to_float()) }
+
+// The four measurements in "Width 200 × Depth 150 × Height 70 mm, Board 0.5 mm".
+fn numbers_in(sentence: Str) -> List<F64?> {
+  numbers(Measure.all.map(measure => between(sentence, "{measure.label} ", " ")[0]))
+}
+
+test "whatever she does, a download is for the size in the fields, and is there if that's drawn" (
+  steps: [Step; 5],
+) {
+  set_time_limit(5m)
+  start = "/?size=200x150x70x0.5mm&plate=four_corner"
+  tab = open_tab(start)
+  for step in steps {
+    match step {
+      :enter(measure, pick) => tab.type(measure.label, entries_for(measure)[pick % 6])
+      :draw => tab.click("Draw it")
+      :clear => tab.click("Clear measurements")
+      :back => if tab.address() != start { tab.back() }
+      :other_tray => tab.click(css(".lookalike a"))
+    }
+
+    typed = numbers(fields(tab))
+    match tab.texts(css(".sizes")).first() {
+      none => expect offered(tab) == []
+      some(drawn) if numbers_in(drawn) != typed => expect offered(tab) == [draw_first]
+      else =>
+        expect offered(tab) == [download_button] and numbers_in(downloaded_notes(tab)[1]) == typed
+    }
+  }
 }

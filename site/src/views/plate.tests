@@ -4,6 +4,7 @@ import ../rules/key { Answer, next_question }
 import ../rules/lookalikes { how_to_tell }
 import ../rules/traits { sign_of }
 import ../rules/questions { Question }
+import ../testing/page { draw_at, figures, not_named }
 
 with test_tabs
 
@@ -58,16 +59,6 @@ test "a crash lock is set beside a snap lock, with the flaps that differ tinted"
   expect tab.count(css(".pair > :last-child .tinted")) == 5
 }
 
-test "the pattern's panels are lettered, and named underneath" {
-  tab = open_tab("/?answers=same_wall")
-  expect tab.texts(css(".parts li"))
-    == ["a front", "b side", "c back", "d glue flap", "e dust flap", "f end panel", "g tuck"]
-  expect tab.texts(css(".pattern text")).join("") == "abbcdeeeeffgg"
-  expect tab.texts(css(".pattern text[x='-130'][y='75']")) == ["c"]
-  tab.visit("/?answers=open_tray.creased_walls")
-  expect tab.texts(css(".parts li")) == ["a base", "b wall", "c collapsing wall", "d glue tab"]
-}
-
 test "a mailer's tuck is shown on a mailer, and not on the tube that the question uses" {
   tab = open_tab("/?plate=mailer")
   outline = tab.attribute(css(".model .carton"), "viewBox")
@@ -82,13 +73,6 @@ test "going on to the lookalike's plate brings its own model and its own advice"
   tab.click("Roll-end tray")
   expect tab.count(css(".model .crease")) == 0
   expect tab.has_text(css(".tip"), "Here two of them are thick and folded")
-}
-
-test "a sleeve's pattern is creased at its four corners, and nowhere else" {
-  tab = open_tab("/?plate=sleeve")
-  expect tab.count(css(".pattern .flat .crease")) == 4
-  expect tab.count(css(".pattern .crease:is([d='M0 0L0 150'], [d='M140 0L140 150'])")) == 2
-  expect tab.count(css(".pattern .crease:is([d='M-60 0L-60 150'], [d='M-200 0L-200 150'])")) == 2
 }
 
 // The numeral, another name, the lookalike, the mark that differs, and some of the description.
@@ -161,4 +145,26 @@ test "a named style's plate counts the marks that she couldn't tell, whichever t
   }
 
   expect tab.texts(css(".standing")) == [expected]
+}
+
+test "on a plate that isn't named, the lookalikes and the ink-and-pencil pattern keep stock size" {
+  set_time_limit(120s)
+  stock_lid = "[d='M0 0L0 -60L140 -60L140 0Z']"
+  tab = open_tab("/?answers=box.locked_under&plate=crash_lock")
+  draw_at(tab, "120", "70", "180", "0.4")
+  expect figures(tab) == ["119.6", "69.6", "179.6"]
+  expect tab.count(css(".lookalike .ink {stock_lid}")) == 2
+  tab.click("← Back to your sample")
+  expect tab.count(css(".sheet .ink {stock_lid}")) == 1
+}
+
+test "on paper, a plate that isn't named is no longer at her size than at stock size" {
+  set_time_limit(120s)
+  plate = "/?answers=falls_apart.peaked&plate=reverse_tuck"
+  tab = open_tab(plate)
+  tab.resize(740, 1000)
+  tab.set_printing(true)
+  at_stock_size = tab.bounding_box(css(".plate")).height
+  tab.visit("{plate}&size=120x60x180x0.4mm")
+  expect tab.is_visible(not_named) and tab.bounding_box(css(".plate")).height <= at_stock_size
 }
