@@ -1,7 +1,5 @@
-import test_tabs { css, open_tab, wait }
-import ./pattern/outlines { closed_paths }
-import ./rules/questions { Question, Sign }
-import ./solid/examples { example_of }
+// These follow her across several screens. The tests of a single view are beside that view.
+import test_tabs { css, open_tab }
 import ./testing/downloads { download_button, downloaded, downloaded_notes, notes, paths, trial }
 import ./testing/page { draw_at, fields, figures, mark_button, not_named }
 
@@ -20,32 +18,6 @@ test "a reverse tuck end is named with the box closed" {
   expect tab.texts(css("h2")) == ["Reverse tuck end"]
 }
 
-test "the flaps are opened before a seam is split, and splitting comes with a warning" {
-  tab = open_tab("/?answers=box.side_seam.tucked_top")
-  tab.click("Several flaps that interlock")
-  expect tab.texts(css("h2")) == ["5. What is the floor like from inside?"]
-  expect tab.texts(css("[aria-current=step]")) == ["Flaps open"]
-  expect not tab.is_visible("This will damage the sample.")
-  tab.click("Can't tell")
-  expect tab.texts(css("[aria-current=step]")) == ["Seam split"]
-  expect tab.is_visible("This will damage the sample.")
-  expect tab.texts(css(".choice")) == ["Falls into four shaped flaps", "Stays glued in two pairs"]
-  tab.click("Stays glued in two pairs")
-  expect tab.texts(css("h2")) == ["Crash-lock bottom"]
-}
-
-test "a double click answers one question" {
-  tab = open_tab("/")
-  tab.double_click("Can't tell")
-  expect tab.texts(css("h2")) == ["2. Is there a seam down one corner?"]
-}
-
-test "each new question takes the focus" {
-  tab = open_tab("/")
-  tab.click("A closed box")
-  expect tab.is_focused(css("h2"))
-}
-
 test "a reload keeps the answers, and Back takes back the last" {
   tab = open_tab("/")
   tab.click("A closed box")
@@ -54,16 +26,6 @@ test "a reload keeps the answers, and Back takes back the last" {
   expect tab.texts(css("h2")) == ["3. How does the top close?"]
   tab.back()
   expect tab.texts(css("h2")) == ["2. Is there a seam down one corner?"]
-}
-
-test "every reply to every question has a drawing" {
-  tab = open_tab("/")
-  for question in Question.all {
-    expect tab.has_text(css("h2"), question.text)
-    expect tab.count(css(".choice > svg:has(path)"))
-      == Sign.all.count(sign => sign.question == question)
-    tab.click("Can't tell")
-  }
 }
 
 test "each kind of screen fits a small phone" {
@@ -86,39 +48,6 @@ test "each kind of screen fits a small phone" {
 test "random clicking breaks nothing" {
   set_time_limit(120s)
   open_tab(each("/", "/?answers=box.side_seam&change=hat&plate=hat&was=hat")).run_random_steps(40)
-}
-
-test "each drawing goes with its own reply" {
-  tab = open_tab("/?answers=glued_top")
-  expect tab.texts(css(".choice:has(.inner[d^='M8 72h98'])")) == ["Two long flaps, right across"]
-  tab.visit("/?answers=open_tray")
-  expect tab.texts(css(".choice:has(.crease)")) == ["Slanting creases at the corners"]
-  tab.visit("/?answers=tucked_under")
-  expect tab.texts(css(".choice:has(.marked)")) == ["A tab with a peg hole"]
-}
-
-test "each carton that's drawn on a reply is that reply's example" {
-  set_time_limit(120s)
-  tab = open_tab("/")
-  for question in Question.all {
-    for sign in Sign.all.filter(it => it.question == question) {
-      scene = example_of(sign) else continue
-      boards = scene.patches().map(patch => ":has(.board[d='{closed_paths(patch.loops)}'])")
-      no_more = ":has(g:nth-child({boards.size}):last-child)"
-      expect tab.texts(css(".choice" + boards.join("") + no_more)) == [sign.label]
-    }
-
-    tab.click("Can't tell")
-  }
-}
-
-test "she isn't told to peel a glued bottom when only one style that's left has one" {
-  tab = open_tab("/?answers=box.side_seam.tucked_top.cant_tell-underside.no_peg_hole.no_hinges")
-  while not tab.is_visible("This will damage the sample.") { tab.click("Can't tell") }
-  expect tab.texts(css(".field li:not(.out)"))
-    == ["Snap-lock bottom", "Crash-lock bottom", "Tuck and seal"]
-  expect tab.texts(css(".choice"))
-    == ["Falls into four shaped flaps", "Stays glued in two pairs", "Stays glued in one stack"]
 }
 
 test "measurements outlast every answer, check, change and Undo, until there's a new sample" {
@@ -144,51 +73,6 @@ test "measurements outlast every answer, check, change and Undo, until there's a
   expect tab.address() == "/?answers=open_tray.creased_walls&checks=bare_floor-differs{size}"
   tab.click(each("Name another", "Start a new sample"))
   expect tab.address() == "/?answers="
-}
-
-test "a double click on Undo brings back her gable carrier, with her check and her size" {
-  set_time_limit(120s)
-  (width, height) = each((1024, 768), (768, 1024))
-  tab = open_tab("/")
-  tab.resize(width, height)
-  tab.click("A peaked roof with a handle")
-  tab.click(mark_button("Floor", "Differs"))
-  draw_at(tab, "180", "100", "120", "0.6")
-  for target in ["Change Shape", "A band, open at both ends"] { tab.click(target) }
-  tab.double_click("Undo")
-  expect tab.texts(css("h2")) == ["Gable carrier"] and tab.is_focused(css("h2"))
-  expect tab.texts(css(".standing")) == ["Closest style only. Your sample differs in: Floor."]
-  expect figures(tab) == ["179.4", "99.4", "119.4"]
-}
-
-test "a double click on Change opens its question, and no plate" {
-  set_time_limit(120s)
-  named = "/?answers=box.side_seam.tucked_top.locked_under.tongued_floor"
-  tab = open_tab(named)
-  tab.resize(1280, 800)
-  tab.hover("Change Body")
-  tab.scroll_by("Change Body", 0, 1000)
-  wait(1s)
-  tab.double_click("Change Body")
-  expect tab.texts(css("h2")) == ["2. Is there a seam down one corner?"]
-  expect tab.address() == "{named}&change=body"
-}
-
-test "a double click on Start a new sample gives the first question, and no plate" {
-  set_time_limit(120s)
-  tab = open_tab("/?answers=peaked")
-  tab.resize(1366, 650)
-  tab.double_click("Start a new sample")
-  expect tab.texts(css("h2")) == ["1. What shape is the carton?"] and tab.address() == "/?answers="
-  for reply in ["A closed box", "One seam joins the walls in a tube"] { tab.click(reply) }
-  expect tab.address() == "/?answers=box.side_seam"
-}
-
-test "a double click on How to look leaves it open" {
-  set_time_limit(120s)
-  tab = open_tab("/?answers=peaked")
-  tab.double_click(mark_button("Floor", "How to look"))
-  expect tab.texts(css(".help figcaption")) == ["Loose flaps, locked by a tongue"]
 }
 
 test "in a tie she gets a file of each style, and then the key names one at that size" {

@@ -14,6 +14,28 @@ fn left_to_check(tab: BrowserTab) -> Text {
   tab.texts(css(".marks li:has(.check.aside):has(.checker) > :first-child > .aside")).join(" ")
 }
 
+test "the field marks tick only what was seen" {
+  tab = open_tab("/?answers=cant_tell-shape.side_seam.no_flat_top.no_underside")
+  expect tab.texts(css(".marks li > :first-child")) == [
+    "Shape: A band, open at both ends",
+    "Body: One seam joins the walls in a tube",
+    "Header: No tab to hang it by",
+    "Walls: No slanting creases",
+    "Tucks: None at all",
+    "Corners: Plain folds, but for one seam",
+  ]
+  expect tab.texts(css(".check"))
+    == ["unchecked", "✓ seen", "unchecked", "unchecked", "unchecked", "unchecked"]
+}
+
+test "a style that's ruled out by a part it lacks, or by a tear, shows that mark" {
+  tab = open_tab("/?answers=cant_tell-shape.side_seam.tucked_top&plate=gable")
+  expect tab.texts(css(".marks li:has(.differs) > :first-child")) == ["Top: It has no flat top"]
+  tab.visit("/?answers=box.locked_under.cant_tell-floor.stays_paired&plate=snap_lock")
+  expect tab.texts(css(".marks li:has(.differs) > :first-child"))
+    == ["Laid flat: Falls into four shaped flaps"]
+}
+
 test "a gable carrier is confirmed by its seventh match, and Back takes one back" {
   tab = open_tab("/?answers=peaked")
   expect left_to_check(tab) == "Body: Underside: Header: Walls: Tucks: Floor: Corners:"

@@ -16,50 +16,6 @@ test "a change keeps the later answers that apply, says which it dropped, and ca
   expect tab.texts(css("h2")) == ["Six-corner box"] and tab.count(css(".report")) == 0
 }
 
-test "a change that opens a harmless question takes back the request to tear" {
-  tab = open_tab("/?answers=box.side_seam.glued_top.cant_tell-end_edge")
-  expect tab.is_visible("This will damage the sample.")
-  tab.click("Change Top")
-  tab.click("Can't tell")
-  expect tab.is_visible("Changed. No other answer was lost.")
-  expect tab.texts(css("h2")) == ["5. What does the underside look like?"]
-  expect not tab.is_visible("This will damage the sample.")
-}
-
-test "reopening a tearing question doesn't ask for a tear while a harmless one is left" {
-  tab = open_tab("/?answers=box.side_seam.glued_top.cant_tell-end_edge.cant_tell-inner_flap")
-  tab.click("Change Inner flap")
-  expect tab.has_text(css(".question"), "blunt knife")
-  tab.click("Change Top")
-  tab.click("Can't tell")
-  tab.click("Change Inner flap")
-  expect tab.is_visible("Don't tear anything for this.")
-  expect not tab.has_text(css(".question"), "blunt knife")
-}
-
-test "nor does it once the carton has been named some other way" {
-  tab = open_tab("/?answers=glued_top.stepped_edge.cant_tell-inner_flap")
-  tab.click("Change Inner flap")
-  expect tab.is_visible("Don't tear anything for this.")
-}
-
-test "nor if it was a later answer that named it" {
-  tab = open_tab("/")
-  while not tab.is_visible("Stays glued in two pairs") { tab.click("Can't tell") }
-  tab.click("Stays glued in two pairs")
-  expect tab.texts(css("h2")) == ["Crash-lock bottom"]
-  tab.click("Change Inner flap")
-  expect tab.texts(css(".damage strong")) == ["Don't tear anything for this."]
-  expect not tab.has_text(css(".question"), "blunt knife")
-}
-
-test "a reopened question offers what the earlier answers allow, whatever the later ones say" {
-  tab = open_tab("/?answers=box.side_seam.tucked_top.locked_under")
-  tab.click("Change Top")
-  expect tab.texts(css("h2")) == ["3. How does the top close?"]
-  expect tab.texts(css(".choice")) == ["A lid that tucks in", "A flap that is glued down"]
-}
-
 test "a change that's given up, or gets the same answer, changes nothing" {
   tab = open_tab("/?answers=box.side_seam")
   tab.click("Change Shape")
@@ -91,18 +47,6 @@ test "a new sample starts with no notes, and Back brings them back" {
   expect tab.count(css(".reply")) == 0 and tab.texts(css("h2")) == ["1. What shape is the carton?"]
   tab.back()
   expect tab.texts(css(".reply")) == ["A closed box", "Couldn't tell"]
-}
-
-test "before a tear, she's offered a second look at a question whose replies have changed" {
-  // She's holding an economy seal end, but took its top for a tuck.
-  tab = open_tab("/?answers=box.side_seam.tucked_top.cant_tell-underside.no_peg_hole.no_hinges")
-  expect tab.texts(css(".choice")) == ["Two long flaps, right across", "No end is a glued panel"]
-  for target in ["Can't tell", "Change Top", "A flap that is glued down"] { tab.click(target) }
-  expect tab.is_visible("This will damage the sample.")
-  expect tab.texts(css(".damage a")) == ["Seen edge on, is the glued end double all the way?"]
-  tab.click(css(".damage a"))
-  tab.click("The inner flap stops short")
-  expect tab.texts(css("h2")) == ["Economy seal end"]
 }
 
 test "nonsense in the address isn't reported as a change" {

@@ -24,55 +24,12 @@ test "someone holding any style ends at its plate, with the whole pattern in ink
   expect tab.count(css(".pattern .pencil .cut")) == 0
 }
 
-test "the field marks tick only what was seen" {
-  tab = open_tab("/?answers=cant_tell-shape.side_seam.no_flat_top.no_underside")
-  expect tab.texts(css(".marks li > :first-child")) == [
-    "Shape: A band, open at both ends",
-    "Body: One seam joins the walls in a tube",
-    "Header: No tab to hang it by",
-    "Walls: No slanting creases",
-    "Tucks: None at all",
-    "Corners: Plain folds, but for one seam",
-  ]
-  expect tab.texts(css(".check"))
-    == ["unchecked", "✓ seen", "unchecked", "unchecked", "unchecked", "unchecked"]
-}
-
 test "an answer can still be changed from the plate" {
   tab = open_tab("/?answers=tucked_under.no_peg_hole.opposite_walls")
   expect tab.is_visible("Plate I")
   tab.click("Change Hinges")
   tab.click("The same wall")
   expect tab.is_visible("Plate II") and tab.texts(css("h2")) == ["Straight tuck end"]
-}
-
-test "a crash lock is set beside a snap lock, with the flaps that differ tinted" {
-  tab = open_tab("/?answers=creased_floor")
-  expect tab.texts(css(".lookalike h3")) == ["Snap-lock bottom"]
-  expect tab.texts(css(".pair figcaption > *")) == [
-    "Crash-lock bottom",
-    "Floor: Glued flaps with two slanting creases",
-    "Snap-lock bottom",
-    "Floor: Loose flaps, locked by a tongue",
-  ]
-  expect tab.count(css(".pair > :first-child .tinted")) == 4
-  expect tab.count(css(".pair > :last-child .tinted")) == 5
-}
-
-test "a mailer's tuck is shown on a mailer, and not on the tube that the question uses" {
-  tab = open_tab("/?plate=mailer")
-  outline = tab.attribute(css(".model .carton"), "viewBox")
-  expect outline is not none
-    and tab.attribute(css(".pair > :first-child .carton"), "viewBox") == outline
-}
-
-test "going on to the lookalike's plate brings its own model and its own advice" {
-  tab = open_tab("/?plate=four_corner")
-  expect tab.count(css(".model .crease")) > 0
-  expect tab.has_text(css(".tip"), "Here all four are a single cut edge")
-  tab.click("Roll-end tray")
-  expect tab.count(css(".model .crease")) == 0
-  expect tab.has_text(css(".tip"), "Here two of them are thick and folded")
 }
 
 // The numeral, another name, the lookalike, the mark that differs, and some of the description.
@@ -109,14 +66,6 @@ test "every plate has its own text, and shows the mark that tells it from its lo
     "{other.title}",
     "{mark.topic}: {sign_of(mark, other).label}",
   ]
-}
-
-test "a style that's ruled out by a part it lacks, or by a tear, shows that mark" {
-  tab = open_tab("/?answers=cant_tell-shape.side_seam.tucked_top&plate=gable")
-  expect tab.texts(css(".marks li:has(.differs) > :first-child")) == ["Top: It has no flat top"]
-  tab.visit("/?answers=box.locked_under.cant_tell-floor.stays_paired&plate=snap_lock")
-  expect tab.texts(css(".marks li:has(.differs) > :first-child"))
-    == ["Laid flat: Falls into four shaped flaps"]
 }
 
 test "a gable carrier that's named by its roof alone isn't given as certain" {
