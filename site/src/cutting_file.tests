@@ -3,7 +3,7 @@ import ./testing/downloads {
   between, download_button, downloaded, downloaded_notes, notes, paths, trial,
 }
 import ./testing/page {
-  address_naming, draw_at, fields, figures, lining_note, mark_button, not_named, warning,
+  address_naming, draw_at, fields, lining_note, mark_button, not_named, warning,
 }
 
 with test_tabs
@@ -58,26 +58,6 @@ test "every style's file is the same but for its notes, whether or not the style
   }
 }
 
-test "the notes have the line under the title, and the warning while a mark differs" {
-  set_time_limit(120s)
-  size = "Width 180 × Depth 100 × Height 120 mm, Board 0.6 mm"
-  tab = open_tab("/?answers=peaked")
-  draw_at(tab, "180", "100", "120", "0.6")
-  expect downloaded_notes(tab)
-    == ["Gable carrier", size, "Not yet confirmed: 7 field marks to check.", trial]
-  tab.click(mark_button("Floor", "Differs"))
-  if each(false, true) {
-    tab.click("Snap-lock bottom")
-    expect fields(tab) == ["180", "100", "120", "0.6"] and tab.count(css(".sized")) == 1
-    expect downloaded_notes(tab) == ["Snap-lock bottom", size, not_named, warning, trial]
-    tab.click("← Back to your sample")
-  }
-
-  expect fields(tab) == ["180", "100", "120", "0.6"]
-  expect downloaded_notes(tab)
-    == ["Gable carrier", size, "Closest style only. Your sample differs in: Floor.", warning, trial]
-}
-
 test "there's no file while the named style can't take her measurements" {
   tab = open_tab("/?answers=creased_floor&size=40x80x120x0.5mm")
   expect not tab.is_visible(download_button)
@@ -85,43 +65,52 @@ test "there's no file while the named style can't take her measurements" {
   expect downloaded(tab).0 == "crash-lock-bottom-80x40x120.svg"
 }
 
-fn warnings(tab: BrowserTab) -> Int { downloaded_notes(tab).count(note => note == warning) }
+const roomy = "Width 180 × Depth 100 × Height 120 mm, Board 0.6 mm"
+const snap_lock = "box.side_seam.tucked_top.locked_under.tongued_floor"
+const seal_ends = "box.side_seam.glued_top.cant_tell-end_edge.cant_tell-inner_flap"
 
-test "a style that her answers rule out has the warning in its file, and the named one hasn't" {
+test "a file has the warning if her answers rule its style out, though its plate only has marks" {
   set_time_limit(120s)
-  size = "Width 120 × Depth 60 × Height 180 mm, Board 0.4 mm"
-  tab = open_tab("/?answers=box.side_seam.tucked_top.locked_under.tongued_floor")
-  draw_at(tab, "120", "60", "180", "0.4")
-  expect tab.texts(css("h2")) == ["Snap-lock bottom"] and warnings(tab) == 0
-  tab.click("Crash-lock bottom")
-  expect downloaded_notes(tab) == ["Crash-lock bottom", size, not_named, warning, trial]
-
-  // The plate only has the mark.
-  expect tab.count(css(".check.differs")) == 1 and not tab.is_visible(warning)
+  (answers, style, line, differing_marks) = each(
+    (snap_lock, Style.snap_lock, "Not yet confirmed: 4 field marks to check.", 0),
+    (snap_lock, Style.crash_lock, not_named, 1),
+    (seal_ends, Style.economy_seal, not_named, 0),
+    (seal_ends, Style.full_seal, not_named, 0),
+    (seal_ends, Style.reverse_tuck, not_named, 1),
+  )
+  tab = open_tab("/?answers={answers}&plate={style.name}")
+  draw_at(tab, "180", "100", "120", "0.6")
+  expect tab.count(css(".check.differs")) == differing_marks and not tab.is_visible(warning)
+  ending: List<Text> = if differing_marks > 0 { [warning, trial] } else { [trial] }
+  notes_above: List<Text> = [style.title, roomy, line]
+  expect downloaded_notes(tab) == notes_above + ending
 }
 
-test "in a tie, only the styles that no longer fit have the warning in their files" {
+test "the named style's notes follow her checks, and another's have the warning once either way" {
   set_time_limit(120s)
-  tab = open_tab("/?answers=box.side_seam.glued_top.cant_tell-end_edge.cant_tell-inner_flap")
-  tab.click(css(".suspects a", text: "Economy seal end"))
-  draw_at(tab, "190", "55", "280", "0.5")
-  expect warnings(tab) == 0
-  tab.click("Full-overlap seal end")
-  expect warnings(tab) == 0
-  for target in ["← Back to your sample", "Reverse tuck end, ruled out"] { tab.click(target) }
-  expect warnings(tab) == 1
-}
-
-test "her check adds the warning to the named style's file, and another's has it once either way" {
-  set_time_limit(120s)
+  unconfirmed: List<Text> = [
+    "Gable carrier",
+    roomy,
+    "Not yet confirmed: 7 field marks to check.",
+    trial,
+  ]
+  closest: List<Text> = [
+    "Gable carrier",
+    roomy,
+    "Closest style only. Your sample differs in: Floor.",
+    warning,
+    trial,
+  ]
   tab = open_tab("/?answers=peaked")
   draw_at(tab, "180", "100", "120", "0.6")
-  for (choice, in_gable) in [("", 0), ("Differs", 1), ("Clear", 0)] {
+  for (choice, in_gable) in [("", unconfirmed), ("Differs", closest), ("Clear", unconfirmed)] {
     if choice != "" { tab.click(mark_button("Floor", choice)) }
-    expect warnings(tab) == in_gable
+    expect fields(tab) == ["180", "100", "120", "0.6"] and downloaded_notes(tab) == in_gable
     tab.click("Snap-lock bottom")
-    expect warnings(tab) == 1
+    expect fields(tab) == ["180", "100", "120", "0.6"] and tab.count(css(".sized")) == 1
+    expect downloaded_notes(tab) == ["Snap-lock bottom", roomy, not_named, warning, trial]
     tab.click("← Back to your sample")
+    expect fields(tab) == ["180", "100", "120", "0.6"] and downloaded_notes(tab) == in_gable
   }
 }
 
@@ -136,6 +125,7 @@ test "every plate's file has the warning just when that plate shows a mark that 
   tab = open_tab("/")
   for style in Style.all {
     tab.visit("/?answers={sample}&size=200x150x60x1mm&plate={style.name}")
-    expect (style, warnings(tab)) == (style, min(tab.count(css(".check.differs")), 1))
+    warnings = downloaded_notes(tab).count(note => note == warning)
+    expect (style, warnings) == (style, min(tab.count(css(".check.differs")), 1))
   }
 }
