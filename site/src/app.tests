@@ -150,7 +150,7 @@ test "a change from a crash lock to a snap lock keeps the size, and so does its 
   expect tab.attribute(css(".blank .cut"), "d") == crash_lock
 }
 
-test "its link, cut short anywhere, gives that same size or none" {
+test "a link with a size, cut short anywhere, gives that same size or none" {
   set_time_limit(120s)
   link = "/?answers=band&size=100x40x60x0.5mm"
   tab = open_tab(link)

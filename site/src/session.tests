@@ -158,7 +158,7 @@ test "the page agrees with the model as she changes her mind" (
   }
 }
 
-test "it agrees on every card, new or reopened, for someone who can only tell by tearing" {
+test "every card, new or reopened, agrees with the model for someone who can only tell by tearing" {
   set_time_limit(120s)
   torn = each(Question.inner_flap, :laid_flat)
   notes = notes_on(each(Style.crash_lock, :economy_seal), u16(1) << Int(torn))

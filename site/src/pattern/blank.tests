@@ -18,7 +18,7 @@ fn share_a_stretch(one: (Point, Point), other: (Point, Point)) -> Bool {
   min(max(start, end), length([one])) - max(min(start, end), 0) > hair
 }
 
-test "the outline never crosses itself, and has all the panels inside it and nothing else" {
+test "a blank's outline never crosses itself, and has all the panels inside it and nothing else" {
   set_time_limit(120s)
   style = each(Style.all)
   for size in sizes_of(style) {
@@ -42,13 +42,24 @@ test "no stretch is cut twice or creased twice, and no cut runs along a crease" 
   }
 }
 
+table slit_count(style: Style) -> Int {
+  :reverse_tuck or :straight_tuck or :hang_tab => 4
+  :snap_lock or :crash_lock or :tuck_and_seal  => 2
+  else                                         => 0
+}
+
+// Slots count as holes.
+table hole_count(style: Style) -> Int {
+  :hang_tab                           => 2
+  :gable or :roll_end_tray or :mailer => 4
+  else                                => 0
+}
+
 test "each tuck keeps its two slits, and every hole and slot is cut" {
   style = each(Style.all)
-  slits = [4, 4, 4, 2, 2, 2, 0, 0, 0, 0, 0, 0, 0, 0]
-  holes = [0, 0, 2, 0, 0, 0, 0, 0, 4, 0, 0, 0, 4, 4]
   for size in sizes_of(style) {
     blank = blank_of(style, size)
-    expect (blank.slits.size, blank.holes.size) == (slits[Int(style)], holes[Int(style)])
+    expect (blank.slits.size, blank.holes.size) == (slit_count(style), hole_count(style))
     for slit in blank.slits {
       expect is_on_edge(slit[0], blank.outline) and is_inside(slit[1], blank.outline)
     }

@@ -35,7 +35,7 @@ test "a repeated question or a contradiction isn't written down" {
   expect notebook.answers == [:saw(:open_tray)]
 }
 
-test "an answer is kept even though one before it is dropped" {
+test "a change keeps a later answer even though one before that is dropped" {
   answers: List<Answer> = [:saw(:box), :saw(:raised_walls), :saw(:hooded_top), :saw(:creased_walls)]
   expect after_change(answers, 0, :saw(:open_tray))
     == [:saw(:open_tray), :saw(:raised_walls), :saw(:creased_walls)]

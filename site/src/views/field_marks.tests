@@ -85,7 +85,7 @@ test "marks that differ are named in the plate's order, until she switches or cl
   expect tab.is_focused(css("[aria-label=Floor]"))
 }
 
-test "the line, the warning and her checks are printed, and the buttons aren't" {
+test "the line under the title, the warning and her checks are printed, and the buttons aren't" {
   set_time_limit(120s)
   plate = each("", "&plate=gable")
   tab = open_tab(
@@ -115,7 +115,7 @@ test "a style that's only one of those left has no line and no choices" {
     and tab.count(css(".standing, .caution, .checker, .differs")) == 0
 }
 
-test "the same choice again isn't another step" {
+test "making the same check again isn't another step for Back" {
   tab = open_tab("/?answers=peaked")
   for _ in 0..2 { tab.click(mark_button("Body", "Matches")) }
   expect line(tab) == "Not yet confirmed: 6 field marks to check."

@@ -84,7 +84,7 @@ test "Undo gives the focus to the question, even if that was already showing" {
   expect tab.is_focused(css("h2", text: "4. What does the underside look like?"))
 }
 
-test "it does the same for a tie and for a plate, whether or not the change had left them" {
+test "Undo gives the focus to a tie's or a plate's heading, whether or not the change had left it" {
   (answers, heading) = each(
     ("box.side_seam.glued_top.cant_tell-end_edge.cant_tell-inner_flap", "2 styles still fit"),
     ("box.side_seam.glued_top.stepped_edge", "Economy seal end"),

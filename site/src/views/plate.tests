@@ -8,6 +8,23 @@ import ../testing/page { draw_at, figures, not_named }
 
 with test_tabs
 
+table panel_count(style: Style) -> Int {
+  :reverse_tuck  => 13
+  :straight_tuck => 13
+  :hang_tab      => 15
+  :snap_lock     => 14
+  :crash_lock    => 13
+  :tuck_and_seal => 13
+  :full_seal     => 13
+  :economy_seal  => 13
+  :gable         => 16
+  :sleeve        => 5
+  :four_corner   => 9
+  :six_corner    => 15
+  :roll_end_tray => 13
+  :mailer        => 17
+}
+
 test "someone holding any style ends at its plate, with the whole pattern in ink" {
   set_time_limit(120s)
   sample = each(Style.all)
@@ -18,9 +35,8 @@ test "someone holding any style ends at its plate, with the whole pattern in ink
     answers.push(:saw(sign_of(question, sample)))
   }
 
-  panels = [13, 13, 15, 14, 13, 13, 13, 13, 16, 5, 9, 15, 13, 17]
   expect tab.texts(css(".plate h2")) == [sample.title]
-  expect tab.count(css(".pattern .ink .cut")) == panels[Int(sample)]
+  expect tab.count(css(".pattern .ink .cut")) == panel_count(sample)
   expect tab.count(css(".pattern .pencil .cut")) == 0
 }
 

@@ -108,13 +108,13 @@ test "reopening a tearing question doesn't ask for a tear while a harmless one i
   expect not tab.has_text(css(".question"), "blunt knife")
 }
 
-test "nor does it once the carton has been named some other way" {
+test "reopening a tearing question doesn't ask for a tear once earlier answers name the carton" {
   tab = open_tab("/?answers=glued_top.stepped_edge.cant_tell-inner_flap")
   tab.click("Change Inner flap")
   expect tab.is_visible("Don't tear anything for this.")
 }
 
-test "nor if it was a later answer that named it" {
+test "reopening a tearing question doesn't ask for a tear once a later answer names the carton" {
   tab = open_tab("/")
   while not tab.is_visible("Stays glued in two pairs") { tab.click("Can't tell") }
   tab.click("Stays glued in two pairs")

@@ -62,7 +62,7 @@ test "the very panels that two styles share are inked, and the rest are penciled
   expect_drawn(tab, ".traced .cut", [])
 }
 
-test "the frame takes in the penciled panels too" {
+test "the sheet's frame takes in the penciled panels as well as the inked ones" {
   tab = open_tab("/?answers=tucked_under.no_peg_hole")
 
   // The penciled bottom tucks reach down to 231, and there's a margin of 6.

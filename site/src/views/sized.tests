@@ -1,5 +1,6 @@
 import test_tabs { css, open_tab }
 import ../rules/styles { Style }
+import ../rules/traits { is_tray }
 import ../testing/page { address_naming, draw_at, figures }
 
 with test_tabs
@@ -32,7 +33,7 @@ test "every style draws a middling size and a large one, and the plain tubes a s
   expect figures(tab).join(" ") == middling
   draw_at(tab, "600", "400", "150", "3")
   expect figures(tab).join(" ") == large
-  if Int(style) > Int(Style.economy_seal) { return }
+  if style is :gable | :sleeve or is_tray(style) { return }
   draw_at(tab, "60", "20", "100", "0.35")
   expect figures(tab) == ["59.65", "19.65", "99.65"]
   draw_at(tab, "20", "20", "80", "0.35")

@@ -3,7 +3,7 @@ import ../testing/page { address_naming }
 
 with test_tabs
 
-test "the drawing names the three sizes, and its words say what's special about the style" {
+test "the drawing of where to measure names the three sizes, and says what's special to the style" {
   (style, words) = each(
     (Style.full_seal, "Depth is front to back. Board is the thickness"),
     (Style.hang_tab, "Height leaves out the header."),
