@@ -1,5 +1,5 @@
 import ../rules/styles { Style }
-import ../testing/geometry { do_cross, encloses, is_on_edge }
+import ../testing/geometry { do_cross, encloses, hair, is_on_edge }
 import ../testing/sizes { sized, sizes_of }
 import ./dimensions { stock }
 import ./panels { panels_of }
@@ -93,4 +93,26 @@ test "a six-corner lid is wider than its tray by two boards and a little more" {
     extra = extent(:wall(:second_face), size) - extent(:wall(:main_face), size)
     expect 0.2 < extra.y - 2 * size.board < 1.5 and 0.1 < extra.x - size.board < 1
   }
+}
+
+test "a hand hole is 48 by 16 at stock size, but takes a hand at her size, even if that's the same" {
+  face = each(Wall.main_face, :second_face)
+  (size, hole) =
+    each((stock, point(48, 16)), (sized(:gable, "140.5", "60.5", "150.5", "0.5"), point(74, 25)))
+  (low, high) = outlines.bounds(laid_out(:flap(:handle, face, :top), size).holes[0])
+  expect (high - low - hole).length() < hair
+}
+
+test "a rolled wall has the stock rim and inner wall at stock size, but not at hers if that's the same" {
+  edge = each(Edge.top, :bottom)
+  (size, rim, inner_wall) =
+    each((stock, 5.0, 54.0), (sized(:roll_end_tray, "151", "141", "60.5", "1"), 2.0, 59.0))
+  expect extent(:flap(:rim, :main_face, edge), size).y == rim
+  inner = laid_out(:flap(:inner_wall, :main_face, edge), size).outline
+  expect (inner[1] - inner[0]).length() == inner_wall
+}
+
+test "at one size of hers, a six-corner lid is wider than its tray, and a roll-end lid narrower" {
+  (style, width) = each((Style.six_corner, 203.0), (Style.mailer, 185.0))
+  expect extent(:wall(:second_face), sized(style, "200", "150", "60", "2")).y == width
 }

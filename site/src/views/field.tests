@@ -20,6 +20,16 @@ test "a style's pattern is traced for as long as it's pointed at" {
   expect tab.count(css(".traced .cut")) == 0
 }
 
+test "the keyboard traces the miniature that has the focus, and Enter opens its plate" {
+  tab = open_tab("/")
+  tab.focus("Gable carrier")
+  expect tab.count(css(".traced .cut")) == 16
+  tab.press("tab")
+  expect tab.count(css(".traced .cut")) == 5
+  tab.press("enter")
+  expect tab.texts(css("h2")) == ["Open sleeve"] and tab.address() == "/?answers=&plate=sleeve"
+}
+
 test "a ruled-out style's plate shows why, and the key goes on where it was" {
   tab = open_tab("/?answers=box.side_seam")
   tab.click("Open sleeve, ruled out")

@@ -109,6 +109,22 @@ test "the named style's plate has her checks when she comes to it from another, 
   expect tab.is_visible(warning) and tab.is_visible("← Back to your sample")
 }
 
+test "another style's plate shows her checks of the marks that it shares, but has no choices" {
+  tab = open_tab("/")
+  tab.click("A peaked roof with a handle")
+  for target in [
+    mark_button("Header", "Matches"), mark_button("Floor", "Differs"), "Snap-lock bottom",
+  ] {
+    tab.click(target)
+  }
+
+  expect tab.texts(css(".marks li:has(.differs) > :first-child > .aside")) == ["Shape:", "Floor:"]
+  expect tab.texts(css(".marks li:has(.seen) > :first-child > .aside")) == ["Header:"]
+  expect tab.texts(css(".check:not(.aside)")) == ["✗ differs", "✓ matches", "✗ differs"]
+  expect tab.count(css(".check", text: "unchecked")) == 6
+  expect tab.count(css(".standing, .caution, .checker")) == 0
+}
+
 test "a style that's only one of those left has no line and no choices" {
   tab = open_tab("/?answers=box.locked_under&checks=no_peg_hole-differs&plate=crash_lock")
   expect tab.is_visible("Plate V")

@@ -1,5 +1,5 @@
 import test_tabs { css, open_tab }
-import ../testing/page { caption, not_named }
+import ../testing/page { caption, draw_at, not_named }
 
 with test_tabs
 
@@ -11,6 +11,17 @@ test "the pattern's panels are lettered, and named underneath" {
   expect tab.texts(css(".pattern text[x='-130'][y='75']")) == ["c"]
   tab.visit("/?answers=open_tray.creased_walls")
   expect tab.texts(css(".parts li")) == ["a base", "b wall", "c collapsing wall", "d glue tab"]
+}
+
+test "a letter that has no room on a thin panel is left out of the pattern and its caption" {
+  tab = open_tab("/")
+  tab.click("Open sleeve")
+  draw_at(tab, "15", "15", "600", "0.2")
+  expect tab.texts(css(".sized > text")) == ["a", "c"]
+  expect tab.texts(css(".parts li")) == ["a front", "c back"]
+  draw_at(tab, "100", "40", "60", "0.5")
+  expect tab.texts(css(".sized > text")) == ["a", "b", "b", "c", "d"]
+  expect tab.texts(css(".parts li")) == ["a front", "b side", "c back", "d glue flap"]
 }
 
 test "a sleeve's pattern is creased at its four corners, and nowhere else" {

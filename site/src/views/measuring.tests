@@ -20,6 +20,18 @@ test "Back takes back a Draw it or a Clear, and the same size again isn't anothe
   expect tab.address() == "/?answers=band" and fields(tab) == ["", "", "", ""]
 }
 
+test "Enter in a field draws the size, and a decimal comma becomes a point" {
+  tab = open_tab("/")
+  tab.click("A band, open at both ends")
+  for (label, text) in [("Width", "100"), ("Depth", "40"), ("Height", "60"), ("Board", "0,5")] {
+    tab.type(label, text)
+  }
+
+  tab.press_in("Board", "enter")
+  expect figures(tab) == ["99.5", "39.5", "60"] and tab.value("Board") == "0.5"
+  expect tab.address() == drawn_sleeve
+}
+
 test "a bad entry says what its field needs, keeps what she typed, and changes nothing else" {
   set_time_limit(120s)
   bad_width = "Width must be a number from 15 to 600, with at most two decimals."

@@ -1,4 +1,5 @@
 import test_tabs { css, open_tab, wait }
+import ../testing/page { draw_at, mark_button }
 
 with test_tabs
 
@@ -47,6 +48,22 @@ test "a new sample starts with no notes, and Back brings them back" {
   expect tab.count(css(".reply")) == 0 and tab.texts(css("h2")) == ["1. What shape is the carton?"]
   tab.back()
   expect tab.texts(css(".reply")) == ["A closed box", "Couldn't tell"]
+}
+
+test "a Draw it or a check dismisses the report of a change, and Back brings it back" {
+  tab = open_tab("/")
+  for target in ["A peaked roof with a handle", "Change Shape", "A band, open at both ends"] {
+    tab.click(target)
+  }
+
+  expect tab.is_visible("Undo")
+  draw_at(tab, "100", "40", "60", "0.5")
+  expect tab.count(css(".report")) == 0
+  tab.back()
+  expect tab.is_visible("Undo") and tab.address() == "/?answers=band&was=peaked"
+  tab.click(mark_button("Body", "Matches"))
+  expect tab.count(css(".report")) == 0
+  expect tab.address() == "/?answers=band&checks=side_seam-matches"
 }
 
 test "nonsense in the address isn't reported as a change" {

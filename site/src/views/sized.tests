@@ -1,7 +1,8 @@
 import test_tabs { css, open_tab }
 import ../rules/styles { Style }
 import ../rules/traits { is_tray }
-import ../testing/page { address_naming, draw_at, figures }
+import ../testing/downloads { downloaded, paths }
+import ../testing/page { address_naming, caption, draw_at, figures }
 
 with test_tabs
 
@@ -66,4 +67,41 @@ test "the dimensions and the caption are printed, marked as not to scale, and th
   tab.set_printing(true)
   expect figures(tab) == ["99.5", "39.5", "60"] and tab.texts(css(".sizes")).size == 2
   expect tab.is_visible("Not to scale.") and not tab.is_visible("Draw it")
+}
+
+// How wide and high one of the file's closed paths is.
+fn extent_of(path: Str) -> Point {
+  corners = path[1..path.size - 1].split('L').list().map(corner => {
+    [x, y] = corner.words().list().filter_map(it => it.to_float()) else panic("it isn't a point")
+    point(x, y)
+  })
+
+  (low, high) = bounds(corners)
+  high - low
+}
+
+test "a gable carrier of hers that has the stock sizes still gets hand holes to take a hand" {
+  tab = open_tab("/")
+  tab.click("Gable carrier")
+  draw_at(tab, "140.5", "60.5", "150.5", "0.5")
+  expect figures(tab) == ["140", "60", "150"]
+  expect paths(downloaded(tab).1, "cut").count(path => extent_of(path) == point(74, 25)) == 2
+}
+
+test "a roll-end tray of hers that has the stock sizes still gets walls to suit her board" {
+  tab = open_tab("/")
+  tab.click("Roll-end tray")
+  draw_at(tab, "151", "141", "60.5", "1")
+  expect figures(tab) == ["140", "60", "150"]
+  expect caption(tab).has("The blank is 260 × 395 mm overall.")
+}
+
+test "the two trays with lids have the same dimension lines, but each has its own blank" {
+  tab = open_tab("/?plate=six_corner")
+  draw_at(tab, "200", "150", "60", "2")
+  expect figures(tab) == ["148", "58", "198"]
+  expect caption(tab).has("The blank is 448.5 × 314 mm overall.")
+  tab.click("Roll-end tuck top")
+  expect figures(tab) == ["148", "58", "198"]
+  expect caption(tab).has("The blank is 454 × 440 mm overall.")
 }
