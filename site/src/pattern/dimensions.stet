@@ -2,19 +2,48 @@
 import ../rules/measurements { Measurements }
 import ../rules/styles { Style }
 import ../rules/traits { is_tray }
+import ./outlines { Point, point }
 
 // The names are a tube's. A tray lies on its main face, so `side_width` is how high its walls are.
-pub data Dimensions {
-  face_width: F64,
-  side_width: F64,
-  height: F64,
-  board: F64,
+pub data Dimensions { face_width: F64, side_width: F64, height: F64, board: F64, details: Details }
+
+// The lesser sizes. Hers have to work in real board, while the stock ones only have to look right.
+pub data Details {
+  // How wide and high it is, in a gable's handle.
+  hand_hole: Point,
+  // The rim lies between a rolled wall's two creases. The inner wall's height leaves out its tabs.
+  rim_width: F64,
+  inner_wall_height: F64,
   // How far a tray's lid stands out past each end wall. It's negative if the lid is set in.
-  lid_overhang: F64 = 0,
+  lid_overhang: F64,
+  // These two are only for the folding model. They're how far apart it draws layers of board, so
+  // that one hides another, and how far it moves a mailer's wings in, to clear the rolled walls.
+  layer_spacing: F64,
+  wing_inset: F64,
 }
 
 // All the styles share this size, so that one can be drawn over another. It allows for no board.
-pub const stock = Dimensions { face_width: 140, side_width: 60, height: 150, board: 0 }
+pub const stock = Dimensions {
+  face_width: 140,
+  side_width: 60,
+  height: 150,
+  board: 0,
+  details: stock_details,
+}
+
+const stock_details = Details {
+  // It's only a picture, so the hole needn't take a hand.
+  hand_hole: point(48, 16),
+  // A true rim wouldn't show in a small drawing.
+  rim_width: 5,
+  // Its tabs are as long as the rim is wide, so they end at 59, and don't show through the base.
+  inner_wall_height: 54,
+  // A lid is then the same panel as a tube's back, and the styles can share it.
+  lid_overhang: 0,
+  layer_spacing: 0.6,
+  // The lid isn't set in, so its wings have to be moved past the rim, and a little farther.
+  wing_inset: 6.6,
+}
 
 pub fn dimensions_for(style: Style, measured: Measurements) -> Dimensions {
   require measured.problems_for(style).is_empty()
@@ -27,16 +56,30 @@ pub fn dimensions_for(style: Style, measured: Measurements) -> Dimensions {
     (width, depth, high)
   }
 
-  size = Dimensions { face_width, side_width, height, board: F64(measured.board) }
-  match style {
-    :six_corner => Dimensions { ..size, lid_overhang: size.board + 0.5 }
-    :mailer => Dimensions { ..size, lid_overhang: -rim_depth(size) - 1.25 * size.board }
-    else => size
+  board = F64(measured.board)
+  Dimensions {
+    face_width,
+    side_width,
+    height,
+    board,
+    details: details_for(style, width, high, board),
   }
 }
 
-// Between a rolled wall's two creases, there's room for a board, and at least a millimeter. The
-// stock rim is wider, so that it shows in a small drawing.
-pub fn rim_depth(size: Dimensions) -> F64 {
-  if size == stock { 5 } else { size.board + max(size.board, 1) }
+fn details_for(style: Style, width: F64, height: F64, board: F64) -> Details {
+  // Inside the roll there's room for a board, and at least a millimeter.
+  rim_width = board + max(board, 1)
+  Details {
+    hand_hole: point(min(90, width - 66), 25),
+    rim_width,
+    inner_wall_height: height - board,
+    lid_overhang: match style {
+      :six_corner => board + 0.5
+      :mailer => -rim_width - 1.25 * board
+      else => 0
+    },
+    layer_spacing: board / 2,
+    // Her lid is cut to clear the rolled walls.
+    wing_inset: 0,
+  }
 }

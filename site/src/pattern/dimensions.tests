@@ -1,4 +1,7 @@
 import ../testing/sizes { sized }
 
-expect sized(:sleeve, "100", "40", "60", "0.5")
-  == Dimensions { face_width: 99.5, side_width: 39.5, height: 60, board: 0.5 }
+test "a sleeve loses a board from its Width and its Depth, and its back has no overhang" {
+  size = sized(:sleeve, "100", "40", "60", "0.5")
+  expect (size.face_width, size.side_width, size.height, size.board) == (99.5, 39.5, 60, 0.5)
+  expect size.details.lid_overhang == 0
+}

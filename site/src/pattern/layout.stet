@@ -53,7 +53,7 @@ fn flap_hinge(flap: Flap, wall: Wall, edge: Edge, size: Dimensions) -> Hinge {
   // The two sides' flaps mirror each other, except that a crash lock's two halves are the same.
   is_mirrored = wall == :right_side and flap != :crash_minor
   (x, direction) = if is_mirrored { (left + width, -1.0) } else { (left, 1.0) }
-  overhang = if wall is :second_face | :hood_front { size.lid_overhang } else { 0.0 }
+  overhang = if wall is :second_face | :hood_front { size.details.lid_overhang } else { 0.0 }
   (start, along, outward) = match edge {
     :top => (point(x, -overhang), point(direction, 0), point(0, -1))
     :bottom => (point(x, size.height + overhang), point(direction, 0), point(0, 1))

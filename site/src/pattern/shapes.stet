@@ -1,6 +1,6 @@
 // The shape of each flap, in millimeters. Here x runs along the hinge, and y goes out from it.
-import ./dimensions { Dimensions, rim_depth, stock }
-import ./outlines { Corner, Outline, Point, at, point, rectangle, symmetric, through }
+import ./dimensions { Dimensions }
+import ./outlines { Corner, Outline, at, point, rectangle, symmetric, through }
 import ./panels { Flap }
 
 const header_depth = 44.0
@@ -34,7 +34,7 @@ pub fn hinge_distance(flap: Flap, size: Dimensions) -> F64 {
     :header_lining => header_depth
     :snap_tongue => size.side_width / 2
     :handle => roof_depth(size)
-    :inner_wall => size.side_width + rim_depth(size)
+    :inner_wall => size.side_width + size.details.rim_width
     else => 0
   }
 }
@@ -64,7 +64,7 @@ pub fn shape_of(flap: Flap, size: Dimensions) -> Shape {
     :hood_wall => hood_wall(size)
     :hood_tab => corner_tab(hood_depth(size), practical(20, 0.6 * hood_depth(size), size))
     :outer_wall => outer_wall(size)
-    :rim => tapered(size.face_width, rim_depth(size), clearance(size))
+    :rim => tapered(size.face_width, size.details.rim_width, clearance(size))
     :inner_wall => inner_wall(size)
     :loose_tab => loose_tab(size)
     :lid_wing => lid_wing(size)
@@ -259,16 +259,11 @@ pub fn roof_depth(size: Dimensions) -> F64 { size.side_width * 5 / 6 }
 
 // How far the ridge stops short of each side. It leaves room for the hand hole and the hooks.
 pub fn roof_taper(size: Dimensions) -> F64 {
-  min(size.side_width * 13 / 60, (size.face_width - hand_hole(size).x) / 2 - 25)
-}
-
-// The stock pattern is only a picture, so its hole needn't take a hand.
-fn hand_hole(size: Dimensions) -> Point {
-  if size == stock { point(48, 16) } else { point(min(90, size.face_width - 66), 25) }
+  min(size.side_width * 13 / 60, (size.face_width - size.details.hand_hole.x) / 2 - 25)
 }
 
 fn handle(size: Dimensions) -> Shape {
-  (end, hole) = (roof_taper(size), hand_hole(size))
+  (end, hole) = (roof_taper(size), size.details.hand_hole)
   hole_left = (size.face_width - hole.x) / 2
   Shape {
     ..mirrored(size.face_width, [
@@ -317,11 +312,13 @@ fn corner_tab(width: F64, depth: F64) -> Shape {
 }
 
 // A lid that closes outside the end walls has to reach past the front wall too.
-pub fn second_face_width(size: Dimensions) -> F64 { size.face_width + max(0, size.lid_overhang) }
+pub fn second_face_width(size: Dimensions) -> F64 {
+  size.face_width + max(0, size.details.lid_overhang)
+}
 
 // A tube's back, or a tray's lid. It's only hinged where it touches the wall beside it.
 pub fn second_face(size: Dimensions) -> Shape {
-  (end, depth) = (-size.lid_overhang, second_face_width(size))
+  (end, depth) = (-size.details.lid_overhang, second_face_width(size))
   half: List<Corner> = [at(end, 0), at(end, depth)]
   mirrored(size.height, if end < 0 { [at(0, 0)] + half } else { half })
 }
@@ -329,7 +326,10 @@ pub fn second_face(size: Dimensions) -> Shape {
 pub fn hood_depth(size: Dimensions) -> F64 { practical(34, 0.8 * size.side_width, size) }
 
 pub fn hood_front(size: Dimensions) -> Shape {
-  mirrored(size.height, [at(-size.lid_overhang, 0), at(-size.lid_overhang, hood_depth(size))])
+  mirrored(size.height, [
+    at(-size.details.lid_overhang, 0),
+    at(-size.details.lid_overhang, hood_depth(size)),
+  ])
 }
 
 fn hood_wall(size: Dimensions) -> Shape {
@@ -349,7 +349,7 @@ fn foot_of(size: Dimensions) -> (F64, F64) {
 // Its slots are in the base, just under the inner wall.
 fn outer_wall(size: Dimensions) -> Shape {
   (foot, scale) = foot_of(size)
-  rim = rim_depth(size)
+  rim = size.details.rim_width
   slots = [foot, size.face_width - foot].map(
     x => rectangle(x - 13 * scale, -1.4 * rim, x + 13 * scale, -0.6 * rim)
   )
@@ -358,8 +358,8 @@ fn outer_wall(size: Dimensions) -> Shape {
 
 fn inner_wall(size: Dimensions) -> Shape {
   (foot, scale) = foot_of(size)
-  depth = if size == stock { 54.0 } else { size.side_width - size.board }
-  tip = depth + rim_depth(size) - size.board / 2
+  depth = size.details.inner_wall_height
+  tip = depth + size.details.rim_width - size.board / 2
   mirrored(size.face_width, [
     at(clearance(size), 0),
     at(clearance(size), depth),
@@ -387,7 +387,7 @@ fn lid_wing(size: Dimensions) -> Shape {
 
 // It goes between the rolled walls, and is no wider than its lid.
 fn front_tuck(size: Dimensions) -> Shape {
-  root = max(rim_depth(size) + clearance(size), -size.lid_overhang)
+  root = max(size.details.rim_width + clearance(size), -size.details.lid_overhang)
   (tip, depth) = (root + clearance(size) / 2, lid_flap_depth(size))
   radius = min(depth * 10 / 21, (size.height - 2 * tip) / 3)
   mirrored(size.height, [at(root, 0), at(tip, depth, radius: radius)])

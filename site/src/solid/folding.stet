@@ -1,7 +1,7 @@
 // Folds a flat pattern into a carton. The sheet lies printed side up at z = 0, and folds away
 // from the reader, toward greater z.
 import vectors { Vec3, vec3 }
-import ../pattern/dimensions { Dimensions, stock }
+import ../pattern/dimensions { Dimensions }
 import ../pattern/layout { hinge_of, parent_of }
 import ../pattern/outlines { Outline }
 import ../pattern/panels { Flap, Panel, panels_of }
@@ -55,7 +55,8 @@ table flap_fold(flap: Flap) -> Fold {
   :hood_wall                                => fold(0, layer: -2)
   :hood_tab                                 => fold(0, layer: -1)
   :loose_tab                                => fold(0, layer: 3)
-  :lid_wing                                 => fold(0, layer: 11)
+  // A wing gets its inset from `inset_of`.
+  :lid_wing                                 => fold(0)
 }
 
 // In radians. A roof leans in until its two handles meet, and its ears until they rest on it.
@@ -65,14 +66,14 @@ fn angle_of(panel: Panel, size: Dimensions) -> F64 {
     :flap(:handle, _, _) => -roof_lean(size)
     :flap(:gable_end, _, _) => {
       rise = roof_depth(size) * roof_lean(size).cos()
-      (roof_taper(size) - layer_spacing(size)).atan2(rise)
+      (roof_taper(size) - size.details.layer_spacing).atan2(rise)
     }
     else => F64(fold_of(panel).degrees).to_radians()
   }
 }
 
 fn roof_lean(size: Dimensions) -> F64 {
-  ((size.side_width / 2 - layer_spacing(size)) / roof_depth(size)).asin()
+  ((size.side_width / 2 - size.details.layer_spacing) / roof_depth(size)).asin()
 }
 
 fn phase_of(style: Style, panel: Panel) -> Phase {
@@ -131,14 +132,10 @@ pub fn folded(
   spots
 }
 
-// Layers are only drawn apart so that one hides another.
-fn layer_spacing(size: Dimensions) -> F64 {
-  if size == stock { 0.6 } else { size.board / 2 }
-}
-
+// How far a folded panel is drawn inside the place where its hinge would put it.
 fn inset_of(panel: Panel, size: Dimensions) -> F64 {
-  is_cut_to_clear = panel is :flap(:lid_wing, _, _) and size.lid_overhang < 0
-  if is_cut_to_clear { 0 } else { F64(fold_of(panel).layer) * layer_spacing(size) }
+  if panel is :flap(:lid_wing, _, _) { return size.details.wing_inset }
+  F64(fold_of(panel).layer) * size.details.layer_spacing
 }
 
 fn turned(spots: [Spot], panel: Panel, size: Dimensions, progress: F64) -> List<Spot> {

@@ -1,4 +1,4 @@
-import ../pattern/dimensions { dimensions_for }
+import ../pattern/dimensions { dimensions_for, stock }
 import ../pattern/layout { laid_out }
 import ../pattern/panels { Edge, Wall }
 import ../pattern/outlines { point }
