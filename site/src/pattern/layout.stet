@@ -1,23 +1,13 @@
 // Where each panel lies on the flat sheet. The origin is the main face's top left corner.
 import ./dimensions { Dimensions }
+import ./flaps { flap_shape, hinge_distance, inner_neighbor }
 import ./outlines { Outline, Point, point }
 import ./panels { Edge, Flap, Panel, Wall }
-import ./shapes { Shape, hinge_distance, hood_depth, inner_neighbor, second_face_width }
+import ./shapes { Shape }
+import ./walls { span, wall_shape }
 
 // The line that a panel turns on, as a point on it and two directions.
 pub data Hinge { origin: Point, along: Point, outward: Point }
-
-// A wall's left edge and its width.
-fn span(wall: Wall, size: Dimensions) -> (F64, F64) {
-  (face, side, back) = (size.face_width, size.side_width, second_face_width(size))
-  match wall {
-    :hood_front => (-side - back - hood_depth(size), hood_depth(size))
-    :second_face => (-side - back, back)
-    :left_side => (-side, side)
-    :main_face => (0, face)
-    :right_side => (face, side)
-  }
-}
 
 // The panel that this one is hinged to. The main face has none.
 pub fn parent_of(panel: Panel) -> Panel? {
@@ -71,10 +61,8 @@ fn Hinge.place(self, outline: Outline) -> Outline {
 pub fn laid_out(panel: Panel, size: Dimensions) -> Shape {
   hinge = hinge_of(panel, size)
   shape = match panel {
-    :wall(:hood_front) => shapes.hood_front(size)
-    :wall(:second_face) => shapes.second_face(size)
-    :wall(wall) => shapes.plain(size.height, span(wall, size).1)
-    :flap(flap, _, _) => shapes.shape_of(flap, size)
+    :wall(wall) => wall_shape(wall, size)
+    :flap(flap, _, _) => flap_shape(flap, size)
   }
 
   Shape {

@@ -2,10 +2,10 @@
 // from the reader, toward greater z.
 import vectors { Vec3, vec3 }
 import ../pattern/dimensions { Dimensions }
+import ../pattern/flaps/roofs { roof_depth, roof_taper }
 import ../pattern/layout { hinge_of, parent_of }
 import ../pattern/outlines { Outline }
 import ../pattern/panels { Flap, Panel, panels_of }
-import ../pattern/shapes { roof_depth, roof_taper }
 import ../rules/styles { Style }
 import ../rules/traits { is_tray }
 

@@ -1,10 +1,10 @@
 import ../rules/styles { Style }
 import ../testing/geometry { hair }
 import ../testing/sizes { sized, sizes_of }
-import ./outlines { bounds }
+import ./outlines { bounds, point }
 
 // How far the flap goes out from its hinge.
-fn reach_of(flap: Flap, size: Dimensions) -> F64 { bounds(shape_of(flap, size).outline).1.y }
+fn reach_of(flap: Flap, size: Dimensions) -> F64 { bounds(flap_shape(flap, size).outline).1.y }
 
 test "tucks and glue flaps stay a practical size, and fit the walls that they lie against" {
   for size in sizes_of(:straight_tuck) {
@@ -18,7 +18,7 @@ test "tucks and glue flaps stay a practical size, and fit the walls that they li
 
 test "a tuck has a slit at each end, which the dust flaps reach past" {
   for size in sizes_of(:reverse_tuck) {
-    outline = shape_of(:tuck, size).outline
+    outline = flap_shape(:tuck, size).outline
     expect outline[1].y == 0 and size.board <= outline[1].x < outline[0].x - 1.5
     expect outline[0].x < reach_of(:dust_flap, size)
   }
@@ -48,7 +48,7 @@ test "a full inner flap stops just short of the far fold, and an economy one bef
 
 test "a crash lock's crease leaves its corner at 45°, with glue only beyond it" {
   for size in sizes_of(:crash_lock) + [sized(:crash_lock, "120", "60", "180", "0.4")] {
-    shape = shape_of(:crash_major, size)
+    shape = flap_shape(:crash_major, size)
     [[corner, end]] = shape.creases else panic("it has one crease")
     expect corner == point(size.face_width, 0) and (corner.x - end.x).is_near(end.y, hair)
     expect shape.outline.has(end) and shape.glue[0].all(it => it.y > corner.x - it.x)
@@ -58,7 +58,7 @@ test "a crash lock's crease leaves its corner at 45°, with glue only beyond it"
 test "a gable's roof is longer than half the depth, and its hand hole takes three fingers or more" {
   for size in sizes_of(:gable) {
     expect reach_of(:roof, size) > size.side_width / 2
-    (low, high) = bounds(shape_of(:handle, size).holes[0])
+    (low, high) = bounds(flap_shape(:handle, size).holes[0])
     expect 50 < high.x - low.x < 90 + hair and (high.y - low.y).is_near(25, hair)
   }
 }
