@@ -41,7 +41,7 @@ test "a hang tab's caption and file say which side of the lining to glue, and th
 // Whether some patch of glue has its printed side facing into the shut carton. Each is on an inner
 // layer, and sticks to the panel outside it, so such a patch has to be glued on the back.
 fn is_glued_on_the_back(style: Style) -> Bool {
-  middle = vec3(stock.face_width, stock.height, stock.side_width) * 0.5
+  middle = vec3(stock.face_across, stock.face_down, stock.side_across) * 0.5
   panels_of(style).any(panel => laid_out(panel, stock).glue.any(patch => {
     corners = [patch[0], patch[0] + point(1, 0), patch[0] + point(0, 1)]
     axes = folded(style, stock, Pose {}, panel, corners)

@@ -4,8 +4,18 @@ import ../rules/styles { Style }
 import ../rules/traits { is_tray }
 import ./outlines { Point, point }
 
-// The names are a tube's. A tray lies on its main face, so `side_width` is how high its walls are.
-pub data Dimensions { face_width: F64, side_width: F64, height: F64, board: F64, details: Details }
+// A size as it lies on the sheet, where tubes and trays have the same row of walls. It gives how
+// far the main face goes across and down the sheet, and how far the wall beside it goes across.
+pub data Dimensions {
+  face_across: F64,
+  face_down: F64,
+  side_across: F64,
+  board: F64,
+  details: Details,
+}
+
+// The same size once it's made up, under the names of the fields that she fills in.
+pub data CartonSize { width: F64, depth: F64, height: F64, board: F64, details: Details }
 
 // The lesser sizes. Hers have to work in real board, while the stock ones only have to look right.
 pub data Details {
@@ -24,9 +34,9 @@ pub data Details {
 
 // All the styles share this size, so that one can be drawn over another. It allows for no board.
 pub const stock = Dimensions {
-  face_width: 140,
-  side_width: 60,
-  height: 150,
+  face_across: 140,
+  face_down: 150,
+  side_across: 60,
   board: 0,
   details: stock_details,
 }
@@ -45,24 +55,39 @@ const stock_details = Details {
   wing_inset: 6.6,
 }
 
+// The main face is a tube's front.
+pub fn Dimensions.as_tube(self) -> CartonSize {
+  CartonSize {
+    width: @face_across,
+    depth: @side_across,
+    height: @face_down,
+    board: @board,
+    details: @details,
+  }
+}
+
+// The main face is a tray's base, with its back to the left.
+pub fn Dimensions.as_tray(self) -> CartonSize {
+  CartonSize {
+    width: @face_down,
+    depth: @face_across,
+    height: @side_across,
+    board: @board,
+    details: @details,
+  }
+}
+
 pub fn dimensions_for(style: Style, measured: Measurements) -> Dimensions {
   require measured.problems_for(style).is_empty()
 
   creased = measured.between_creases(style)
-  (width, depth, high) = (F64(creased.width), F64(creased.depth), F64(creased.height))
-  (face_width, side_width, height) = if is_tray(style) {
-    (depth, high, width)
-  } else {
-    (width, depth, high)
-  }
-
+  (width, depth, height) = (F64(creased.width), F64(creased.depth), F64(creased.height))
   board = F64(measured.board)
-  Dimensions {
-    face_width,
-    side_width,
-    height,
-    board,
-    details: details_for(style, width, high, board),
+  details = details_for(style, width, height, board)
+  if is_tray(style) {
+    Dimensions { face_across: depth, face_down: width, side_across: height, board, details }
+  } else {
+    Dimensions { face_across: width, face_down: height, side_across: depth, board, details }
   }
 }
 

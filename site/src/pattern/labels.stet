@@ -79,7 +79,7 @@ fn nudge(panel: Panel, depth: F64, size: Dimensions) -> F64 {
     :flap(:header | :gable_end, _, _) => 15
     :flap(:handle, _, _) => depth / 2 - 6
     :flap(:header_lining, _, _) => -9
-    :flap(:snap_socket, _, _) => -0.15 * size.side_width
+    :flap(:snap_socket, _, _) => -0.15 * size.as_tube().depth
     :flap(:snap_side, _, _) => -0.18 * depth
     else => 0
   }

@@ -46,7 +46,7 @@ fn flap_hinge(flap: Flap, wall: Wall, edge: Edge, size: Dimensions) -> Hinge {
   overhang = if wall is :second_face | :hood_front { size.details.lid_overhang } else { 0.0 }
   (start, along, outward) = match edge {
     :top => (point(x, -overhang), point(direction, 0), point(0, -1))
-    :bottom => (point(x, size.height + overhang), point(direction, 0), point(0, 1))
+    :bottom => (point(x, size.face_down + overhang), point(direction, 0), point(0, 1))
     :left => (point(left, 0), point(0, 1), point(-1, 0))
   }
 

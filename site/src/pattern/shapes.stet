@@ -1,6 +1,6 @@
 // A panel's shape, in millimeters, and what the walls and flaps build theirs from. Here x runs
 // along the hinge, and y goes out from it.
-import ./dimensions { Dimensions }
+import ./dimensions { CartonSize }
 import ./outlines { Corner, Outline, at, symmetric, through }
 
 pub data Shape {
@@ -27,15 +27,15 @@ pub fn mirrored(width: F64, half: [Corner]) -> Shape { Shape { outline: symmetri
 pub fn glued(shape: Shape, patch: Outline) -> Shape { Shape { ..shape, glue: [patch] } }
 
 // The gap that lets one panel pass another. It's never less than a board.
-pub fn clearance(size: Dimensions) -> F64 {
-  shortest = min(size.face_width, min(size.side_width, size.height))
-  max(size.board, min(2, shortest / 30))
+pub fn clearance(carton: CartonSize) -> F64 {
+  shortest = min(carton.width, min(carton.depth, carton.height))
+  max(carton.board, min(2, shortest / 30))
 }
 
 // A flap's usual depth, or ten boards if that's more, as far as there's room.
-pub fn practical(usual: F64, room: F64, size: Dimensions) -> F64 {
-  min(max(usual, 10 * size.board), room).floor()
+pub fn practical(usual: F64, room: F64, carton: CartonSize) -> F64 {
+  min(max(usual, 10 * carton.board), room).floor()
 }
 
-// How far a flap on one side can reach without meeting the flap on the other.
-pub fn short_of_middle(size: Dimensions) -> F64 { (size.face_width - clearance(size)) / 2 }
+// How far a flap can reach along a wall of this length, without meeting the one from its far end.
+pub fn short_of_middle(length: F64, carton: CartonSize) -> F64 { (length - clearance(carton)) / 2 }

@@ -1,7 +1,7 @@
 // Folds a flat pattern into a carton. The sheet lies printed side up at z = 0, and folds away
 // from the reader, toward greater z.
 import vectors { Vec3, vec3 }
-import ../pattern/dimensions { Dimensions }
+import ../pattern/dimensions { CartonSize, Dimensions }
 import ../pattern/flaps/roofs { roof_depth, roof_taper }
 import ../pattern/layout { hinge_of, parent_of }
 import ../pattern/outlines { Outline }
@@ -62,18 +62,19 @@ table flap_fold(flap: Flap) -> Fold {
 // In radians. A roof leans in until its two handles meet, and its ears until they rest on it.
 fn angle_of(panel: Panel, size: Dimensions) -> F64 {
   match panel {
-    :flap(:roof, _, _) => roof_lean(size)
-    :flap(:handle, _, _) => -roof_lean(size)
+    :flap(:roof, _, _) => roof_lean(size.as_tube())
+    :flap(:handle, _, _) => -roof_lean(size.as_tube())
     :flap(:gable_end, _, _) => {
-      rise = roof_depth(size) * roof_lean(size).cos()
-      (roof_taper(size) - size.details.layer_spacing).atan2(rise)
+      tube = size.as_tube()
+      rise = roof_depth(tube) * roof_lean(tube).cos()
+      (roof_taper(tube) - size.details.layer_spacing).atan2(rise)
     }
     else => F64(fold_of(panel).degrees).to_radians()
   }
 }
 
-fn roof_lean(size: Dimensions) -> F64 {
-  ((size.side_width / 2 - size.details.layer_spacing) / roof_depth(size)).asin()
+fn roof_lean(tube: CartonSize) -> F64 {
+  ((tube.depth / 2 - tube.details.layer_spacing) / roof_depth(tube)).asin()
 }
 
 fn phase_of(style: Style, panel: Panel) -> Phase {

@@ -111,7 +111,7 @@ fn has_corner(outline: Outline, x: F64, y: F64) -> Bool {
 
 test "a snap lock's tongue and both of its hooks meet the notch, at half the depth" {
   for size in sizes_of(:snap_lock) {
-    middle = size.side_width / 2
+    middle = size.as_tube().depth / 2
     socket = on_floor(:snap_lock, size, :snap_socket, :second_face)
     [left, right] = socket.filter(it => it.y.is_near(middle, hair)).map(it => it.x).sorted()
       else panic("a notch has two corners")
@@ -144,7 +144,7 @@ test "a gable's handles meet, and their hooks pass through the ears' slots" {
   (face, side) = (each(Wall.main_face, :second_face), each(Wall.left_side, :right_side))
   for size in sizes_of(:gable) {
     handle = made_up(:gable, size, :flap(:handle, face, :top))
-    expect handle.all(spot => spot.z.is_near(size.side_width / 2, size.board))
+    expect handle.all(spot => spot.z.is_near(size.as_tube().depth / 2, size.board))
 
     // These are the places on the sheet where the handle's edge goes through the ear's plane.
     ear = Panel.flap(:gable_end, side, :top)
@@ -166,13 +166,13 @@ test "a gable's handles meet, and their hooks pass through the ears' slots" {
 test "a six-corner lid shuts at her Height, with its three walls outside the tray's" {
   for size in sizes_of(:six_corner) {
     expect made_up(:six_corner, size, :wall(:second_face))
-      .all(it => it.z.is_near(size.side_width, hair))
+      .all(it => it.z.is_near(size.as_tray().height, hair))
     expect made_up(:six_corner, size, :wall(:hood_front))
-      .all(it => it.x > size.face_width + size.board and it.z > 0)
+      .all(it => it.x > size.as_tray().depth + size.board and it.z > 0)
     expect made_up(:six_corner, size, :flap(:hood_wall, :second_face, :top))
       .all(it => it.y < -size.board)
     expect made_up(:six_corner, size, :flap(:hood_wall, :second_face, :bottom))
-      .all(it => it.y > size.height + size.board)
+      .all(it => it.y > size.as_tray().width + size.board)
   }
 }
 
@@ -211,7 +211,7 @@ test "each of a rolled wall's locking tabs ends up in its slot" {
     tips = wall.filter(spot => spot.z < hair - size.board / 2).map(spot => spot.xy())
     slots = laid_out(:flap(:outer_wall, :main_face, edge), size).slots
     expect tips.size == 4 and slots.size == 2
-    expect wall.all(it => 0 < it.x < size.face_width and it.z < size.side_width + hair)
+    expect wall.all(it => 0 < it.x < size.as_tray().depth and it.z < size.as_tray().height + hair)
 
     // A tab is flush with the underside, unless the board is too thin for that to hold.
     proud = max(0, 1 - size.board)
@@ -231,7 +231,7 @@ test "a corner tab is trapped in the roll, and a mailer's wings and tuck clear t
     clear = inner + size.board
     for panel in panels_of(:mailer) {
       if panel is not :flap(_, :second_face, _) { continue }
-      expect made_up(:mailer, size, panel).all(it => clear < it.y < size.height - clear)
+      expect made_up(:mailer, size, panel).all(it => clear < it.y < size.as_tray().width - clear)
     }
   }
 }

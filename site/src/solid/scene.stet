@@ -68,8 +68,8 @@ fn Scene.seen(self, panel: Panel, points: Outline) -> List<Spot> {
 
 // Every carton is drawn about as large as the stock one, which the hatching and the margins suit.
 fn Scene.centered(self, spot: Spot) -> Spot {
-  extent = vec3(@size.face_width, @size.height, @size.side_width)
-  (spot - extent * 0.5) * (stock.height / extent.max_abs_component())
+  extent = vec3(@size.face_across, @size.face_down, @size.side_across)
+  (spot - extent * 0.5) * (stock.face_down / extent.max_abs_component())
 }
 
 // A tube stands on its end, and a tray lies on its main face with any lid at the back.

@@ -15,32 +15,32 @@ pub fn scale_for(blank: Blank) -> F64 { 1 / blank.extent().over(frame).max_abs_c
 pub view SizedPattern(blank: Blank, size: Dimensions, label: Str, children: view()) {
   scale = scale_for(blank)
   (low, high) = bounds(blank.outline.map(it => it * scale))
-  (face, side, foot) = (size.face_width * scale, size.side_width * scale, size.height * scale)
+  (face, side, foot) = (size.face_across * scale, size.side_across * scale, size.face_down * scale)
 
   <svg
     class="flat sized"
     viewBox={view_box([low - point(0, 32), high + point(32, 32)], 6.0)}
     role="img"
-    aria-label="{label}, {figure(size.face_width)} by {figure(size.side_width)} by {figure(size.height)} mm from crease to crease"
+    aria-label="{label}, {figure(size.face_across)} by {figure(size.side_across)} by {figure(size.face_down)} mm from crease to crease"
   >
     // Each has an edge of the blank to itself, so that they're apart however thin the walls are.
     <DimensionLine
       from={point(0, foot)}
       to={point(face, foot)}
       out={point(0, high.y - foot + line_offset)}
-      length={size.face_width}
+      length={size.face_across}
     />
     <DimensionLine
       from={point(-side, 0)}
       to={point(0, 0)}
       out={point(0, low.y - line_offset)}
-      length={size.side_width}
+      length={size.side_across}
     />
     <DimensionLine
       from={point(high.x, 0)}
       to={point(high.x, foot)}
       out={point(line_offset, 0)}
-      length={size.height}
+      length={size.face_down}
     />
     <g class="blank" transform="scale({scale})">
       <path class="cut" d={blank.cut_paths().join("")}/>

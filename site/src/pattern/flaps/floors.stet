@@ -1,54 +1,54 @@
 // The flaps of a tube's locked floor, which is a snap lock or a crash lock.
-import ../dimensions { Dimensions }
+import ../dimensions { CartonSize }
 import ../outlines { at, point, through }
 import ../shapes { Shape, clearance, cut, mirrored, practical, tapered }
 
 // How far a locked floor's long flaps reach past its middle.
-fn floor_lap(size: Dimensions) -> F64 { practical(16, size.side_width / 3, size) }
+fn floor_lap(tube: CartonSize) -> F64 { practical(16, tube.depth / 3, tube) }
 
 // How far a snap lock's notch is from each side wall.
-fn notch_inset(size: Dimensions) -> F64 { min(0.6 * size.side_width, 0.3 * size.face_width) }
+fn notch_inset(tube: CartonSize) -> F64 { min(0.6 * tube.depth, 0.3 * tube.width) }
 
-fn tongue_inset(size: Dimensions) -> F64 { notch_inset(size) + clearance(size) / 2 }
+fn tongue_inset(tube: CartonSize) -> F64 { notch_inset(tube) + clearance(tube) / 2 }
 
-pub fn snap_socket(size: Dimensions) -> Shape {
-  (middle, lap, notch) = (size.side_width / 2, floor_lap(size), notch_inset(size))
-  mirrored(size.face_width, [
+pub fn snap_socket(tube: CartonSize) -> Shape {
+  (middle, lap, notch) = (tube.depth / 2, floor_lap(tube), notch_inset(tube))
+  mirrored(tube.width, [
     at(0, 0),
-    at(clearance(size) / 2, middle + lap),
+    at(clearance(tube) / 2, middle + lap),
     at(notch, middle + lap, radius: lap * 5 / 16),
     at(notch, middle),
   ])
 }
 
 // Its slanting edge ends at a corner of the notch, and its hook goes on into that.
-pub fn snap_side(size: Dimensions) -> Shape {
-  (middle, notch) = (size.side_width / 2, notch_inset(size))
-  hook = min(floor_lap(size) * 7 / 8, 0.4 * notch)
+pub fn snap_side(tube: CartonSize) -> Shape {
+  (middle, notch) = (tube.depth / 2, notch_inset(tube))
+  hook = min(floor_lap(tube) * 7 / 8, 0.4 * notch)
   cut([
     at(0, 0),
     at(middle, notch),
     at(middle, notch + hook, radius: hook / 2),
-    at(size.side_width - clearance(size), notch + hook),
-    at(size.side_width, 0),
+    at(tube.depth - clearance(tube), notch + hook),
+    at(tube.depth, 0),
   ])
 }
 
-pub fn snap_cover(size: Dimensions) -> Shape {
-  tapered(size.face_width, size.side_width / 2, tongue_inset(size))
+pub fn snap_cover(tube: CartonSize) -> Shape {
+  tapered(tube.width, tube.depth / 2, tongue_inset(tube))
 }
 
-pub fn snap_tongue(size: Dimensions) -> Shape {
-  (root, lap) = (tongue_inset(size), floor_lap(size))
-  radius = min(lap / 2, size.face_width / 12)
-  mirrored(size.face_width, [at(root, 0), at(root + clearance(size) / 2, lap, radius: radius)])
+pub fn snap_tongue(tube: CartonSize) -> Shape {
+  (root, lap) = (tongue_inset(tube), floor_lap(tube))
+  radius = min(lap / 2, tube.width / 12)
+  mirrored(tube.width, [at(root, 0), at(root + clearance(tube) / 2, lap, radius: radius)])
 }
 
 // The two major flaps hook together at the center of the floor.
-pub fn crash_major(size: Dimensions) -> Shape {
-  (width, middle) = (size.face_width, size.side_width / 2)
-  scale = min(floor_lap(size) / 16, size.side_width / 60)
-  gap = max(4 * scale, size.board)
+pub fn crash_major(tube: CartonSize) -> Shape {
+  (width, middle) = (tube.width, tube.depth / 2)
+  scale = min(floor_lap(tube) / 16, tube.depth / 60)
+  gap = max(4 * scale, tube.board)
   (crease_end, edge) = (width - middle, width - gap)
   Shape {
     outline: through([
@@ -74,7 +74,7 @@ pub fn crash_major(size: Dimensions) -> Shape {
   }
 }
 
-pub fn crash_minor(size: Dimensions) -> Shape {
-  (width, middle) = (size.side_width, size.side_width / 2)
+pub fn crash_minor(tube: CartonSize) -> Shape {
+  (width, middle) = (tube.depth, tube.depth / 2)
   cut([at(0, 0), at(middle, middle), at(width * 5 / 6, middle), at(width, 0)])
 }

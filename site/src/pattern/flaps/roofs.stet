@@ -1,24 +1,22 @@
 // A gable carrier's roof, handles and ears.
-import ../dimensions { Dimensions }
+import ../dimensions { CartonSize }
 import ../outlines { at, rectangle }
 import ../shapes { Shape, clearance, mirrored, tapered }
 
-pub fn roof_depth(size: Dimensions) -> F64 { size.side_width * 5 / 6 }
+pub fn roof_depth(tube: CartonSize) -> F64 { tube.depth * 5 / 6 }
 
 // How far the ridge stops short of each side. It leaves room for the hand hole and the hooks.
-pub fn roof_taper(size: Dimensions) -> F64 {
-  min(size.side_width * 13 / 60, (size.face_width - size.details.hand_hole.x) / 2 - 25)
+pub fn roof_taper(tube: CartonSize) -> F64 {
+  min(tube.depth * 13 / 60, (tube.width - tube.details.hand_hole.x) / 2 - 25)
 }
 
-pub fn roof(size: Dimensions) -> Shape {
-  tapered(size.face_width, roof_depth(size), roof_taper(size))
-}
+pub fn roof(tube: CartonSize) -> Shape { tapered(tube.width, roof_depth(tube), roof_taper(tube)) }
 
-pub fn handle(size: Dimensions) -> Shape {
-  (end, hole) = (roof_taper(size), size.details.hand_hole)
-  hole_left = (size.face_width - hole.x) / 2
+pub fn handle(tube: CartonSize) -> Shape {
+  (end, hole) = (roof_taper(tube), tube.details.hand_hole)
+  hole_left = (tube.width - hole.x) / 2
   Shape {
-    ..mirrored(size.face_width, [
+    ..mirrored(tube.width, [
       at(end, 0),
       at(max(0, end - 8), 15, radius: min(6, end)),
       at(end + 9, 15),
@@ -30,14 +28,14 @@ pub fn handle(size: Dimensions) -> Shape {
 }
 
 // It leans on the end of the roof, and its slot starts just below the ridge, to take both hooks.
-pub fn gable_end(size: Dimensions) -> Shape {
-  middle = size.side_width / 2
-  rise = (roof_depth(size).powi(2) - (middle - size.board / 2).powi(2)).sqrt()
-  ridge = rise.hypot(roof_taper(size)).round()
-  half_slot = max(clearance(size), 1.25 * size.board)
+pub fn gable_end(tube: CartonSize) -> Shape {
+  middle = tube.depth / 2
+  rise = (roof_depth(tube).powi(2) - (middle - tube.board / 2).powi(2)).sqrt()
+  ridge = rise.hypot(roof_taper(tube)).round()
+  half_slot = max(clearance(tube), 1.25 * tube.board)
   half_tip = min(max(8, 4 * half_slot), 0.7 * middle)
   Shape {
-    ..mirrored(size.side_width, [at(0, 0), at(middle - half_tip, ridge + 30, radius: half_tip)]),
+    ..mirrored(tube.depth, [at(0, 0), at(middle - half_tip, ridge + 30, radius: half_tip)]),
     holes: [rectangle(middle - half_slot, ridge - 2, middle + half_slot, ridge + 18)],
   }
 }
