@@ -1,6 +1,6 @@
 // How answers are written in the page's address, as in "box.side_seam.cant_tell-top", how checks
 // are, as in "no_peg_hole-differs.plain_walls-matches", and measurements, as in "100x40x60x0.5mm".
-import ./rules/checks { Check, Sample }
+import ./rules/samples { Check, Sample }
 import ./rules/key { Answer }
 import ./rules/measurements { Entries, Measurements }
 import ./rules/notebook { Notebook }

@@ -3,7 +3,7 @@ import markup
 import ./pattern/blank { Blank, blank_of }
 import ./pattern/dimensions { dimensions_for }
 import ./pattern/outlines { bounds }
-import ./rules/checks { Sample, the_unchecked_marks_are_checkable }
+import ./rules/samples { Sample, the_unchecked_marks_are_checkable }
 import ./rules/key { is_candidate }
 import ./rules/marks { marks_of }
 import ./rules/measurements { Entries, Measurements }

@@ -3,7 +3,7 @@
 import router
 import ./address { read_measurements, read_sample, write_answers, write_checks, write_measurements }
 import ./rules/cards { card_at }
-import ./rules/checks { Check, Sample }
+import ./rules/samples { Check, Sample }
 import ./rules/key { Answer }
 import ./rules/measurements { Measurements }
 import ./rules/questions { Question, Sign }

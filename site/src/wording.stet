@@ -1,5 +1,5 @@
 // The words that go with her sample and its pattern, on the plate and in the file.
-import ./rules/checks { Standing }
+import ./rules/samples { Standing }
 import ./rules/measurements { Entries, Measure, Measurements, Problem, narrowest_gable, written }
 import ./rules/styles { Style }
 

@@ -1,6 +1,6 @@
 // A plate's field marks, each with what she has said of it.
 import widgets/menus
-import ../rules/checks { Check, Sample }
+import ../rules/samples { Check, Sample }
 import ../rules/marks { marks_of }
 import ../rules/questions { Sign, how_to_look }
 import ../rules/styles { Style }

@@ -1,7 +1,7 @@
 // The fields where she gives her sample's size.
 import browser
 import ../cutting_file { CuttingFile, file_for }
-import ../rules/checks { Sample }
+import ../rules/samples { Sample }
 import ../rules/measurements { Entries, Measure, Measurements, Problem }
 import ../rules/styles { Style }
 import ../session

@@ -1,7 +1,7 @@
 // A style's page in the field guide.
 import ../guide { entry_for }
 import ../pattern/dimensions { dimensions_for, stock }
-import ../rules/checks { Sample, Standing }
+import ../rules/samples { Sample, Standing }
 import ../rules/styles { Style }
 import ../wording { standing_wording }
 import ./field_marks { FieldMarks }

@@ -1,5 +1,4 @@
-// Checking the name against the sample. The key works by elimination, so the field marks that she
-// hasn't seen may still show that her carton isn't the style that's left.
+// All that she has said of one carton: her answers, her checks of its field marks, and its size.
 import ./key { Answer, is_candidate }
 import ./marks { Mark, marks_of }
 import ./measurements { Measurements }
@@ -8,12 +7,14 @@ import ./questions { Question, Sign }
 import ./styles { Style }
 import ./traits { sign_of }
 
+// The key works by elimination, so the field marks that she hasn't seen may still show that her
+// carton isn't the style that's left. A check is what she says of one of those.
 pub table Check | label: Str {
   matches       | "Matches"
   differs       | "Differs"
 }
 
-// All that she has said of one carton. The key is only ever given the notebook.
+// The key is only ever given the notebook.
 pub type Sample {
   pub readonly notebook: Notebook,
   pub readonly checks: Map<Sign, Check>,
