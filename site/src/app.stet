@@ -1,5 +1,6 @@
 import site
 import ./double_clicks { count_double_clicks_once }
+import ./rules/standings { standing_of }
 import ./rules/styles { Style }
 import ./session
 import ./views/bench { Bench }
@@ -20,8 +21,8 @@ view Page() {
       <ChangeReport/>
       if session.browsing is some(style) {
         <Browsing style={style}/>
-      } else if session.changing is none and session.candidates is [only] {
-        <Named style={only}/>
+      } else if session.changing is none and session.named is some(style) {
+        <Named style={style}/>
       } else {
         <Bench/>
       }
@@ -35,10 +36,10 @@ view Browsing(style: Style) {
     <div class="row screen-only">
       <a href={session.key_link(session.sample)}>"← Back to your sample"</a>
       <p class="aside end">
-        if session.candidates.has(style) {
-          "Your sample could be this one."
-        } else {
+        if standing_of(style, session.sample) == :ruled_out {
           "Your answers rule this one out."
+        } else {
+          "Your sample could be this one."
         }
       </p>
     </div>

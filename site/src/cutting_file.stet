@@ -3,12 +3,11 @@ import markup
 import ./pattern/blank { Blank, blank_of }
 import ./pattern/dimensions { dimensions_for }
 import ./pattern/outlines { bounds }
-import ./rules/samples { Sample, the_unchecked_marks_are_checkable }
-import ./rules/key { is_candidate }
-import ./rules/marks { marks_of }
+import ./rules/key { is_named }
 import ./rules/measurements { Entries, Measurements }
+import ./rules/samples { Sample }
+import ./rules/standings { marks_on_plate, standing_of }
 import ./rules/styles { Style }
-import ./rules/traits { sign_of }
 import ./wording { copy_warning, glue_note, not_named_note, size_wording, standing_wording }
 
 pub data CuttingFile { style: Style, measured: Measurements, notes: List<Text> }
@@ -25,11 +24,10 @@ pub fn file_for(sample: Sample, style: Style) -> CuttingFile? {
   claim result?.measured == sample.size_on_plate(style)
   claim if result is some(file) { file.style == style }
 
-  // It has the warning exactly when its plate shows a mark that differs, by an answer or a check.
+  // It has the warning exactly when its plate shows a mark that differs.
   claim if result is some(file) {
-    file.notes.has(copy_warning) == any mark in marks_of(style, sample.notebook.answers) {
-      mark.finding == :differs or sample.checks.get(mark.sign) == :differs
-    }
+    file.notes.has(copy_warning)
+      == any mark in marks_on_plate(style, sample) { mark.finding == :differs }
   }
 
   // While she says that a mark differs, no style's file passes for her sample's.
@@ -39,28 +37,22 @@ pub fn file_for(sample: Sample, style: Style) -> CuttingFile? {
 
   // She's only warned off the closest style, or one that her answers rule out.
   claim if result is some(file) and file.notes.has(copy_warning) {
-    sample.standing(style) is some(:closest(_)) or not is_candidate(sample.notebook.answers, style)
+    standing_of(style, sample) is :closest(_)
+      or not key.is_candidate(sample.notebook.answers, style)
   }
 
   // It says that the key hasn't named its style exactly when that's so.
   claim if result is some(file) {
-    file.notes.has(not_named_note) == (sample.standing(style) is none)
-  }
-
-  // A mark that she says differs is one that the plate lists.
-  if sample.standing(style) is some(:closest(differing)) {
-    proof the_unchecked_marks_are_checkable(
-      sample.notebook.answers,
-      style,
-      sign_of(differing[0], style),
-    )
+    file.notes.has(not_named_note) == not is_named(sample.notebook.answers, style)
   }
 
   measured = try sample.size_on_plate(style)
-  line: Text = sample.standing(style).map(it => standing_wording(it)) else not_named_note
+  line = standing_wording(standing_of(style, sample))
   var notes: List<Text> = [style.title, size_wording(measured), line]
-  is_ruled_out = not is_candidate(sample.notebook.answers, style)
-  if is_ruled_out or sample.standing(style) is some(:closest(_)) { notes.push(copy_warning) }
+  if marks_on_plate(style, sample).any(mark => mark.finding == :differs) {
+    notes.push(copy_warning)
+  }
+
   if glue_note(style) is some(note) { notes.push(note) }
   notes.push("Cut a trial before production.")
   CuttingFile { style, measured, notes }

@@ -16,6 +16,7 @@ live notebook = @sample.notebook
 
 pub live answers = @notebook.answers
 pub live candidates = key.candidates(@answers)
+pub live named = key.named_style(@answers)
 
 // The position of the answer that's open to be changed.
 pub live changing = position_named(router.query("change") else "")

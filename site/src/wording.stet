@@ -1,6 +1,6 @@
 // The words that go with her sample and its pattern, on the plate and in the file.
-import ./rules/samples { Standing }
 import ./rules/measurements { Entries, Measure, Measurements, Problem, narrowest_gable, written }
+import ./rules/standings { Standing }
 import ./rules/styles { Style }
 
 pub const copy_warning = "Don't copy this pattern as it stands."
@@ -14,6 +14,7 @@ pub table glue_note(style: Style) -> Str? {
 
 pub fn standing_wording(standing: Standing) -> Text {
   match standing {
+    :ruled_out | :one_of_several => not_named_note
     :closest(differing) => {
       topics = differing.map(question => copy question.topic).join(", ")
       "Closest style only. Your sample differs in: {topics}."

@@ -38,6 +38,19 @@ pub fn candidates(answers: [Answer]) -> List<Style> {
   Style.all.filter(style => is_candidate(answers, style))
 }
 
+// The answers name a style when it's the only one that they leave.
+pub fn is_named(answers: [Answer], style: Style) -> Bool {
+  claim result == every other: Style { is_candidate(answers, other) == (other == style) }
+
+  Style.all.all(other => is_candidate(answers, other) == (other == style))
+}
+
+pub fn named_style(answers: [Answer]) -> Style? {
+  claim every style: Style { (result == style) == is_named(answers, style) }
+
+  Style.all.first_where(style => is_named(answers, style))
+}
+
 // Wherever it comes among the answers, "can't tell" leaves the same candidates.
 pub proof fn cant_tell_eliminates_nothing(
   earlier: [Answer],

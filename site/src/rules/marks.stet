@@ -1,10 +1,11 @@
-// A style's field marks, each set against what she saw of her sample.
+// A style's field marks, each set against her answers. standings.stet adds her checks.
 import ./key { Answer, is_candidate }
 import ./questions { Question, Sign }
 import ./styles { Style }
 import ./traits { sign_of }
 
-pub type Finding = seen | differs | unchecked
+// A mark is `seen` in an answer, and only `matches` by a check.
+pub type Finding = seen | matches | differs | unchecked
 
 pub data Mark { sign: Sign, finding: Finding }
 
@@ -14,6 +15,9 @@ pub fn marks_of(style: Style, answers: [Answer]) -> List<Mark> {
     mark.sign == sign_of(mark.sign.question, style)
       and (mark.finding != :seen or answers.has(:saw(mark.sign)))
   }
+
+  // Only a check can say that one matches.
+  claim every mark in result { mark.finding != :matches }
 
   // A mark differs if the style has been ruled out, and only then.
   claim (any mark in result { mark.finding == :differs }) == not is_candidate(answers, style)

@@ -1,5 +1,5 @@
 // All that she has said of one carton: her answers, her checks of its field marks, and its size.
-import ./key { Answer, is_candidate }
+import ./key { Answer, is_named }
 import ./marks { Mark, marks_of }
 import ./measurements { Measurements }
 import ./notebook { Notebook }
@@ -22,8 +22,6 @@ pub type Sample {
 }
   claim every sign, _ in @checks { is_checkable(@notebook.answers, sign) }
 
-pub type Standing = closest(differing: List<Question>) | unconfirmed(left: Int) | confirmed
-
 pub fn Sample.new(notebook: Notebook) -> Sample {
   claim result.notebook == notebook and result.checks.is_empty() and result.measurements is none
 
@@ -39,13 +37,7 @@ pub fn Sample.with_measurements(self, measurements: Measurements?) -> Sample {
   Sample { ..self, measurements }
 }
 
-fn is_named(answers: [Answer], style: Style) -> Bool {
-  claim result == every other: Style { is_candidate(answers, other) == (other == style) }
-
-  Style.all.all(other => is_candidate(answers, other) == (other == style))
-}
-
-fn is_unseen_mark(answers: [Answer], sign: Sign) -> Bool {
+pub fn is_unseen_mark(answers: [Answer], sign: Sign) -> Bool {
   sign.question.stage != :torn and not sign.is_moot and not answers.has(:saw(sign))
 }
 
@@ -118,43 +110,6 @@ pub fn Sample.size_on_plate(self, style: Style) -> Measurements? {
 
   size = try @measurements
   if size.problems_for(style).is_empty() { size } else { none }
-}
-
-// How far the sample bears out this style. It's none unless the answers name the style.
-pub fn Sample.standing(self, style: Style) -> Standing? {
-  claim (result is not none) == is_named(@notebook.answers, style)
-
-  // Any style is confirmed exactly when she has seen or matched every one of its marks.
-  claim (result == :confirmed) == every question: Question {
-    question.stage == :torn
-      or sign_of(question, style).is_moot
-      or @notebook.answers.has(:saw(sign_of(question, style)))
-      or @checks.get(sign_of(question, style)) == :matches
-  }
-
-  // While she says that a mark differs, the named style is only the closest, and for that reason.
-  claim every sign, check in @checks {
-    if check == :differs and is_named(@notebook.answers, style) {
-      result is some(:closest(differing)) and differing.has(sign.question)
-    }
-  }
-
-  claim if result is some(:closest(differing)) {
-    not differing.is_empty()
-      and every question in differing { @checks.get(sign_of(question, style)) == :differs }
-  }
-
-  prove every question: Question { sign_of(question, style).question == question }
-
-  if not is_named(@notebook.answers, style) { return none }
-  differing = Question.all.filter(question => @checks.get(sign_of(question, style)) == :differs)
-  if not differing.is_empty() { return :closest(differing) }
-  left = Question.all.count(question => @is_left_to_check(sign_of(question, style)))
-  if left > 0 { :unconfirmed(left) } else { :confirmed }
-}
-
-fn Sample.is_left_to_check(self, sign: Sign) -> Bool {
-  is_unseen_mark(@notebook.answers, sign) and not @checks.has(sign)
 }
 
 // The named style's plate gives its unchecked marks the choices, so none is dead or missing.

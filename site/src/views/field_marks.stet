@@ -1,8 +1,8 @@
 // A plate's field marks, each with what she has said of it.
 import widgets/menus
-import ../rules/samples { Check, Sample }
-import ../rules/marks { marks_of }
 import ../rules/questions { Sign, how_to_look }
+import ../rules/samples { Check, Sample }
+import ../rules/standings { marks_on_plate }
 import ../rules/styles { Style }
 import ../session
 import ./signs { SignDrawing }
@@ -14,17 +14,18 @@ pub view FieldMarks(style: Style, sample: Sample, is_named: Bool) {
       <span class="rubric">"Your sample"</span>
     </div>
     <ul>
-      for mark in marks_of(style, sample.notebook.answers) key mark.sign {
-        made = sample.checks.get(mark.sign)
+      for mark in marks_on_plate(style, sample) key mark.sign {
         <li>
           <span><span class="aside">"{mark.sign.question.topic}: "</span>{mark.sign.label}</span>
-          match (mark.finding, made) {
-            (:seen, _) => <span class="check seen">"✓ seen"</span>
-            (:differs, _) | (_, some(:differs)) => <span class="check differs">"✗ differs"</span>
-            (_, some(:matches)) => <span class="check seen">"✓ matches"</span>
-            (_, none) => <span class="check aside">"unchecked"</span>
+          match mark.finding {
+            :seen => <span class="check seen">"✓ seen"</span>
+            :differs => <span class="check differs">"✗ differs"</span>
+            :matches => <span class="check seen">"✓ matches"</span>
+            :unchecked => <span class="check aside">"unchecked"</span>
           }
-          if is_named and mark.finding == :unchecked { <Checker sign={mark.sign} made={made}/> }
+          if is_named and mark.finding != :seen {
+            <Checker sign={mark.sign} made={sample.checks.get(mark.sign)}/>
+          }
         </li>
       }
     </ul>

@@ -4,18 +4,20 @@ import ../pattern/dimensions { dimensions_for, stock }
 import ../pattern/labels { Label, at_scale, labels_for }
 import ../pattern/sketch { sketch_of }
 import ../rules/measurements { Measurements }
+import ../rules/standings { Standing }
 import ../rules/styles { Style }
 import ../wording { copy_warning, glue_note, not_named_note, size_wording }
 import ./flat { FlatPattern, Legend }
 import ./sized { SizedPattern, scale_for }
 
-pub view LetteredPattern(style: Style, measured: Measurements?, is_named: Bool, has_warning: Bool) {
+pub view LetteredPattern(style: Style, measured: Measurements?, standing: Standing) {
   <figure class="pattern">
-    if has_warning {
+    // Only the named style's plate has this. One that's ruled out has it in its file alone.
+    if standing is :closest(_) {
       <p class="caution">{copy_warning}</p>
     }
     if measured is some(given) {
-      <AtHerSize style={style} measured={given} is_named={is_named}/>
+      <AtHerSize style={style} measured={given} is_named={standing.is_named()}/>
     } else {
       <AtStockSize style={style}/>
     }
