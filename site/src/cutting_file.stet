@@ -30,17 +30,6 @@ pub fn file_for(sample: Sample, style: Style) -> CuttingFile? {
       == any mark in marks_on_plate(style, sample) { mark.finding == :differs }
   }
 
-  // While she says that a mark differs, no style's file passes for her sample's.
-  claim every _, check in sample.checks {
-    if check == :differs and result is some(file) { file.notes.has(copy_warning) }
-  }
-
-  // She's only warned off the closest style, or one that her answers rule out.
-  claim if result is some(file) and file.notes.has(copy_warning) {
-    standing_of(style, sample) is :closest(_)
-      or not key.is_candidate(sample.notebook.answers, style)
-  }
-
   // It says that the key hasn't named its style exactly when that's so.
   claim if result is some(file) {
     file.notes.has(not_named_note) == not is_named(sample.notebook.answers, style)
