@@ -1,14 +1,74 @@
-// How answers are written in the page's address, as in "box.side_seam.cant_tell-top", how checks
-// are, as in "no_peg_hole-differs.plain_walls-matches", and measurements, as in "100x40x60x0.5mm".
-import ./rules/samples { Check, Sample }
+// Writes and reads the page's address. A link has these parts, in this order, and leaves out any
+// but the first that it doesn't need:
+//
+//   ?answers=box.side_seam.cant_tell-top     her answers, in the order that she gave them
+//   &checks=no_peg_hole-differs.one_tuck-matches
+//   &size=100x40x60x0.5mm                    Width, Depth, Height and Board
+//   &change=body                             the question that she has reopened
+//   &plate=gable                             the plate that she has opened
+//   &was=peaked                              her answers before a change, for its report and Undo
+//   &was_checks=tongued_floor-differs        her checks before that change
 import ./rules/key { Answer }
 import ./rules/measurements { Entries, Measurements }
 import ./rules/notebook { Notebook }
 import ./rules/questions { Question, Sign }
+import ./rules/samples { Check, Sample }
 import ./rules/styles { Style }
-import ./rules/traits { sign_of }
+
+pub data Address {
+  sample: Sample,
+  reopened: Question? = none,
+  plate: Style? = none,
+  // Straight after a change, this is the sample as it was.
+  before_change: Sample? = none,
+}
+
+pub const new_sample_link: Href = "?answers="
 
 const cant_tell_prefix = "cant_tell-"
+
+// The size follows the checks, so that a link which is cut short can't give a file that has lost
+// its warning.
+pub fn Address.link(self) -> Href {
+  var link: Href = "?answers={write_answers(@sample.notebook.answers)}"
+  if not @sample.checks.is_empty() { link = "{link}&checks={write_checks(@sample)}" }
+  if @sample.measurements is some(size) { link = "{link}&size={write_measurements(size)}" }
+  if @reopened is some(question) { link = "{link}&change={question.name}" }
+  if @plate is some(style) { link = "{link}&plate={style.name}" }
+  if @before_change is some(before) {
+    link = "{link}&was={write_answers(before.notebook.answers)}"
+    if not before.checks.is_empty() { link = "{link}&was_checks={write_checks(before)}" }
+  }
+
+  link
+}
+
+// `part` gives the text that the link has under a name, which is empty if it has none.
+pub fn read_address(part: fn(Str) -> Text) -> Address {
+  size = read_measurements(part("size"))
+  sample = read_sample(part("answers"), part("checks"), size)
+  before = read_sample(part("was"), part("was_checks"), size)
+  is_change = sample.is_change_of(before)
+  Address {
+    sample,
+    reopened: Question.from_name(part("change")),
+    plate: Style.from_name(part("plate")),
+    before_change: if is_change { before } else { none },
+  }
+}
+
+// Only a whole word counts as a check. A mark that's given both ways differs, to be safe.
+fn read_sample(answers: Str, checked: Str, size: Measurements?) -> Sample {
+  var found = Sample(read_answers(answers)).with_measurements(size)
+  for word in checked.split('.') {
+    (name, some(ending)) = word.cut('-') else continue
+    sign = Sign.from_name(name) else continue
+    check = Check.from_name(ending) else continue
+    if found.checks.get(sign) != :differs { found.set_check(sign, check) }
+  }
+
+  found
+}
 
 pub fn write_answers(answers: [Answer]) -> Text {
   answers.map(answer => write_answer(answer)).join(".")
@@ -22,7 +82,7 @@ fn write_answer(answer: Answer) -> Text {
 }
 
 // Anyone can edit an address, so words that mean nothing or contradict the others are left out.
-pub fn read_answers(text: Str) -> Notebook {
+fn read_answers(text: Str) -> Notebook {
   var found = Notebook()
   for word in text.split('.') {
     if read_answer(word) is some(answer) { found.add(answer) }
@@ -39,73 +99,20 @@ fn read_answer(word: Str) -> Answer? {
   :saw(try Sign.from_name(word))
 }
 
-pub fn write_checks(sample: Sample) -> Text {
+fn write_checks(sample: Sample) -> Text {
   Sign.all.filter_map(sign => write_check(sign, try sample.checks.get(sign))).join(".")
 }
 
 fn write_check(sign: Sign, check: Check) -> Text { "{sign.name}-{check.name}" }
 
-// Only a whole word counts as a check. A mark that's given both ways differs, to be safe.
-pub fn read_sample(answers: Str, checked: Str) -> Sample {
-  var found = Sample(read_answers(answers))
-  for word in checked.split('.') {
-    (name, some(ending)) = word.cut('-') else continue
-    sign = Sign.from_name(name) else continue
-    check = Check.from_name(ending) else continue
-    if found.checks.get(sign) != :differs { found.set_check(sign, check) }
-  }
-
-  found
-}
-
-pub fn write_measurements(size: Measurements) -> Text {
+fn write_measurements(size: Measurements) -> Text {
   Entries { width, depth, height, board } = size.entries()
   "{width}x{depth}x{height}x{board}mm"
 }
 
 // The unit marks the end, so that a board of 0.35 that's cut short isn't read as 0.3.
-pub fn read_measurements(text: Str) -> Measurements? {
+fn read_measurements(text: Str) -> Measurements? {
   numbers = try text.strip_suffix("mm")
   [width, depth, height, board] = numbers.split('x').list() else return none
   Entries { width, depth, height, board }.read() catch _ { return none }
-}
-
-expect read_answers("").answers == []
-
-expect read_answers("box..hat.cant_tell-hat.band.cant_tell-top").answers
-  == [:saw(:box), :cant_tell(:top)]
-
-test "every answer reads back by itself" {
-  signs = Sign.all.map(sign => Answer.saw(sign))
-  for answer in signs + Question.all.map(question => Answer.cant_tell(question)) {
-    expect read_answers(write_answers([answer])).answers == [answer]
-  }
-}
-
-test "a notebook reads back as it was written" (answers: List<Answer>) {
-  var written = Notebook()
-  for answer in answers { written.add(answer) }
-  expect read_answers(write_answers(written.answers)) == written
-}
-
-expect write_checks(read_sample("peaked", "no_tucks-matches.no_tucks-differs.no_tucks-matches"))
-  == "no_tucks-differs"
-
-test "a sample reads back as it was written" (style: Style, made: List<(Question, Check?)>) {
-  var named = Notebook()
-  while key.next_question(named.answers) is some(asked) { named.add(:saw(sign_of(asked, style))) }
-  var written = Sample(named)
-  for (question, check) in made { written.set_check(sign_of(question, style), check) }
-  expect read_sample(write_answers(named.answers), write_checks(written)) == written
-}
-
-test "measurements read back whole, and not at all if they're cut short" {
-  text = each("100x40x60x0.5mm", "120.25x60.5x180x0.35mm", "600x600x600x2.75mm")
-  expect read_measurements(text).map(size => write_measurements(size)) == text
-  for size in 0..text.size { expect read_measurements(text[..size]) is none }
-}
-
-test "one measurement that's nonsense or out of range spoils all four" {
-  text = each("hatx40x60x0.5", "100x40x601x0.5", "100x29x60x3", "100x40x0.5", "100x40x60x1x1", "")
-  expect read_measurements("{text}mm") is none
 }

@@ -1,16 +1,21 @@
 // The page's state. It's kept in the address, so that a reload loses nothing, Back takes back a
 // step, and each tab can have a sample of its own.
 import router
-import ./address { read_measurements, read_sample, write_answers, write_checks, write_measurements }
+import ./address { Address, read_address }
 import ./rules/cards { card_at }
-import ./rules/samples { Check, Sample }
 import ./rules/key { Answer }
 import ./rules/measurements { Measurements }
 import ./rules/questions { Question, Sign }
+import ./rules/samples { Check, Sample }
 import ./rules/styles { Style }
 
-pub live sample = read_sample(router.query("answers") else "", router.query("checks") else "")
-  .with_measurements(read_measurements(router.query("size") else ""))
+live here = read_address(name => router.query(name) else "")
+
+pub live sample = @here.sample
+pub live before_change = @here.before_change
+
+// A plate that has been opened to look at, whatever the answers say.
+pub live browsing = @here.plate
 
 live notebook = @sample.notebook
 
@@ -19,38 +24,16 @@ pub live candidates = key.candidates(@answers)
 pub live named = key.named_style(@answers)
 
 // The position of the answer that's open to be changed.
-pub live changing = position_named(router.query("change") else "")
+pub live changing =
+  if @here.reopened is some(question) { @notebook.position_of(question) } else { none }
 
 pub live card = card_at(@notebook, @changing else @answers.size)
 
-// Straight after a change, this is the sample as it was.
-pub live before_change =
-  sample_before(router.query("was") else "", router.query("was_checks") else "")
+pub fn key_link(shown: Sample) -> Href { Address { sample: shown }.link() }
 
-// A plate that has been opened to look at, whatever the answers say.
-pub live browsing = Style.from_name(router.query("plate") else "")
+pub fn change_link(asked: Question) -> Href { Address { sample: @sample, reopened: asked }.link() }
 
-fn position_named(name: Str) -> Size? { @notebook.position_of(try Question.from_name(name)) }
-
-fn sample_before(answered: Str, checked: Str) -> Sample? {
-  before = read_sample(answered, checked).with_measurements(@sample.measurements)
-  if @sample.is_change_of(before) { before } else { none }
-}
-
-pub const new_sample_link: Href = "?answers="
-
-// The size follows the checks, so that a link which is cut short can't give a file that has lost
-// its warning.
-pub fn key_link(shown: Sample) -> Href {
-  var link: Href = "?answers={write_answers(shown.notebook.answers)}"
-  if not shown.checks.is_empty() { link = "{link}&checks={write_checks(shown)}" }
-  if shown.measurements is some(size) { link = "{link}&size={write_measurements(size)}" }
-  link
-}
-
-pub fn change_link(asked: Question) -> Href { "{key_link(@sample)}&change={asked.name}" }
-
-pub fn plate_link(style: Style) -> Href { "{key_link(@sample)}&plate={style.name}" }
+pub fn plate_link(style: Style) -> Href { Address { sample: @sample, plate: style }.link() }
 
 pub fn give(answer: Answer) {
   var next = copy @notebook
@@ -64,10 +47,7 @@ pub fn change(answer: Answer) {
   if next.answers == @answers {
     router.replace(key_link(@sample))
   } else {
-    link: Href = "{key_link(@sample.with_answers(next))}&was={write_answers(@answers)}"
-    router.replace(
-      if @sample.checks.is_empty() { link } else { "{link}&was_checks={write_checks(@sample)}" }
-    )
+    router.replace(Address { sample: @sample.with_answers(next), before_change: @sample }.link())
     Window.scroll("html", 0, 0)  // The report of what was dropped is at the top.
   }
 }
@@ -80,9 +60,8 @@ pub fn set_check(sign: Sign, check: Check?) {
 
 pub fn set_measurements(size: Measurements?) { step_to(@sample.with_measurements(size)) }
 
-// Stays on the same plate, as a step that Back takes back.
+// Stays on the same plate, as a step that Back takes back. It dismisses any report of a change.
 fn step_to(next: Sample) {
   if next == @sample { return }
-  link = key_link(next)
-  router.step(if @browsing is some(style) { "{link}&plate={style.name}" } else { link })
+  router.step(Address { sample: next, plate: @browsing }.link())
 }

@@ -1,4 +1,5 @@
 // The two ways that the key can end: with one style, or with several.
+import ../address { new_sample_link }
 import ../rules/key { would_help }
 import ../rules/questions { Question }
 import ../rules/styles { Style }
@@ -24,7 +25,7 @@ pub view Named(style: Style) {
         }
       </p>
       <button class="small end" on.click={Window.print()}>"Print this plate"</button>
-      <a class="button small" href={session.new_sample_link}>"Name another"</a>
+      <a class="button small" href={new_sample_link}>"Name another"</a>
     </div>
     <Plate key={style} style={style} sample={session.sample}/>
     <FieldNotes/>

@@ -1,4 +1,5 @@
 // The answers so far, each of which can be changed.
+import ../address { new_sample_link }
 import ../rules/key { Answer, was_asked }
 import ../rules/questions { Sign }
 import ../session
@@ -9,7 +10,7 @@ pub view FieldNotes() {
   <section class="notes screen-only">
     <header class="ruled">
       <h3 class="rubric">"Your field notes"</h3>
-      <a href={session.new_sample_link}>"Start a new sample"</a>
+      <a href={new_sample_link}>"Start a new sample"</a>
     </header>
     <ol>
       for position, answer in session.answers key answer.question() {
