@@ -1,4 +1,4 @@
-// What she measures on the closed sample, from outside, and the limits on that.
+// What she measures on the closed sample, from outside, how her typing is read, and the limits.
 import ./styles { Style }
 import ./traits { sign_of }
 
@@ -77,6 +77,33 @@ pub fn Entries.read(self) -> Measurements {
   if height < board * 10 { problems.push(:under_ten_boards(:height)) }
   if not problems.is_empty() { fail Refusal { problems } }
   Measurements { width, depth, height, board }
+}
+
+// What Draw it makes of the fields on this style's plate.
+pub fn Entries.read_for(self, style: Style) -> Measurements {
+  claim if succeeds { result.problems_for(style).is_empty() }
+
+  size = @tidied().read()
+  problems = size.problems_for(style)
+  if not problems.is_empty() { fail Refusal { problems } }
+  size
+}
+
+// There's no download while the fields hold anything but the size that's drawn. The same numbers,
+// written another way, are no change.
+pub fn Entries.is_download_held_back(self, drawn: Measurements) -> Bool {
+  typed = @tidied().read() catch _ { return true }
+  typed != drawn
+}
+
+// In many languages, a phone's number pad has a comma and no point.
+fn Entries.tidied(self) -> Entries {
+  var entries = copy self
+  for measure in Measure.all {
+    entries.field(measure) = @field(measure).trim().replace(",", ".")
+  }
+
+  entries
 }
 
 pub fn Entries.field(self, measure: Measure) -> edit Text {

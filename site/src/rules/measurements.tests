@@ -44,3 +44,15 @@ test "every length is written so that it reads back" {
     expect Millimeters.read(written(Millimeters.units(units))) == Millimeters.units(units)
   }
 }
+
+test "typing is read with a decimal comma and spaces, and against the style's own limits" {
+  typed = Entries { width: " 100 ", depth: "40,0", height: "60", board: "0,5" }
+  expect typed.read_for(:sleeve) == measured("100", "40", "60", "0.5")
+  expect typed.read_for(:gable) fails Refusal { problems: [:no_room_for_a_hand] }
+}
+
+test "another size or a bad entry holds back a download, and another way to write a number doesn't" {
+  (board, is_held_back) = each(("0,50", false), ("0.51", true), ("9", true), ("", true))
+  typed = Entries { width: "100.0", depth: "40", height: "60", board }
+  expect typed.is_download_held_back(measured("100", "40", "60", "0.5")) == is_held_back
+}
