@@ -1,6 +1,6 @@
 // A plate's flat pattern, with its panels lettered and named.
-import ../pattern/blank { blank_of }
-import ../pattern/dimensions { dimensions_for, stock }
+import ../pattern/blank { Blank, blank_of }
+import ../pattern/dimensions { Dimensions }
 import ../pattern/labels { Label, at_scale, labels_for }
 import ../pattern/sketch { sketch_of }
 import ../rules/measurements { Measurements }
@@ -10,58 +10,49 @@ import ../wording { copy_warning, glue_note, not_named_note, size_wording }
 import ./flat { FlatPattern, Legend }
 import ./sized { SizedPattern, scale_for }
 
-pub view LetteredPattern(style: Style, measured: Measurements?, standing: Standing) {
+// `size` is the one that's worked out from `measured`, or without that, the stock size.
+pub view LetteredPattern(
+  style: Style,
+  size: Dimensions,
+  measured: Measurements?,
+  standing: Standing,
+) {
+  live her_blank = if measured is none { none } else { some(blank_of(style, size)) }
+  live labels = labels_for(style, size)
+  live parts = if @her_blank is some(blank) { at_scale(@labels, scale_for(blank)) } else { @labels }
+
+  label = "{style.title}, laid flat"
+
   <figure class="pattern">
     // Only the named style's plate has this. One that's ruled out has it in its file alone.
     if standing is :closest(_) {
       <p class="caution">{copy_warning}</p>
     }
-    if measured is some(given) {
-      <AtHerSize style={style} measured={given} is_named={standing.is_named()}/>
+    if @her_blank is some(blank) {
+      <SizedPattern blank={blank} size={size} label={label}><Letters parts={@parts}/></SizedPattern>
     } else {
-      <AtStockSize style={style}/>
+      <FlatPattern sketch={sketch_of([style])} label={label}><Letters parts={@parts}/></FlatPattern>
     }
+    <Legend/>
+    <figcaption>
+      "Fig. 2. The flat pattern, printed side up."
+      if measured is not none { " "<strong>"Not to scale."</strong> }
+      if glue_note(style) is some(note) { <p class="glue-note">{note}</p> }
+      if measured is some(given) and @her_blank is some(blank) {
+        if not standing.is_named() { <p class="not-named">{not_named_note}</p> }
+        <Sizes measured={given} blank={blank}/>
+      }
+      <Names parts={@parts}/>
+    </figcaption>
   </figure>
 }
 
-view AtStockSize(style: Style) {
-  live parts = labels_for(style, stock)
+view Sizes(measured: Measurements, blank: Blank) {
+  overall = blank.extent().map(length => length.round_to(2))
 
-  <FlatPattern sketch={sketch_of([style])} label="{style.title}, laid flat">
-    <Letters parts={@parts}/>
-  </FlatPattern>
-  <Legend/>
-  <figcaption>
-    "Fig. 2. The flat pattern, printed side up."
-    <GlueNote style={style}/>
-    <Names parts={@parts}/>
-  </figcaption>
-}
-
-view AtHerSize(style: Style, measured: Measurements, is_named: Bool) {
-  live size = dimensions_for(style, measured)
-  live blank = blank_of(style, @size)
-  live parts = at_scale(labels_for(style, @size), scale_for(@blank))
-
-  overall = @blank.extent().map(length => length.round_to(2))
-
-  <SizedPattern blank={@blank} size={@size} label="{style.title}, laid flat">
-    <Letters parts={@parts}/>
-  </SizedPattern>
-  <Legend/>
-  <figcaption>
-    "Fig. 2. The flat pattern, printed side up. "<strong>"Not to scale."</strong>
-    <GlueNote style={style}/>
-    if not is_named { <p class="not-named">{not_named_note}</p> }
-    <p class="sizes">"{size_wording(measured)}."</p>
-    <p class="sizes">"The blank is {overall.x} × {overall.y} mm overall."</p>
-    <p>"Dimension lines are crease to crease."</p>
-    <Names parts={@parts}/>
-  </figcaption>
-}
-
-view GlueNote(style: Style) {
-  if glue_note(style) is some(note) { <p class="glue-note">{note}</p> }
+  <p class="sizes">"{size_wording(measured)}."</p>
+  <p class="sizes">"The blank is {overall.x} × {overall.y} mm overall."</p>
+  <p>"Dimension lines are crease to crease."</p>
 }
 
 view Letters(parts: [Label]) {

@@ -31,7 +31,7 @@ pub view Plate(style: Style, sample: Sample) {
       class.unnamed={not @standing.is_named()}
     >
       <Model style={style} size={@size}/>
-      <LetteredPattern style={style} measured={@measured} standing={@standing}/>
+      <LetteredPattern style={style} size={@size} measured={@measured} standing={@standing}/>
     </div>
     <Measuring style={style} sample={sample}/>
     <div class="spread">
