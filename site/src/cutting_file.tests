@@ -58,7 +58,7 @@ test "every style's file is the same but for its notes, whether or not the style
   }
 }
 
-test "there's no file while the named style can't take her measurements" {
+test "there's no file while the plate's style can't take her measurements" {
   tab = open_tab("/?answers=creased_floor&size=40x80x120x0.5mm")
   expect not tab.is_visible(download_button)
   draw_at(tab, "80", "40", "120", "0.5")

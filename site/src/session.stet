@@ -24,8 +24,11 @@ pub live candidates = key.candidates(@answers)
 pub live named = key.named_style(@answers)
 
 // The position of the answer that's open to be changed.
-pub live changing =
-  if @here.reopened is some(question) { @notebook.position_of(question) } else { none }
+pub live changing = if @here.reopened is some(question) {
+  @notebook.position_of(question)
+} else {
+  none
+}
 
 pub live card = card_at(@notebook, @changing else @answers.size)
 

@@ -1,4 +1,4 @@
-// The words that go with her sample and its pattern, on the plate and in the file.
+// The words that go with her sample and its pattern, on the plate, in its form and in the file.
 import ./rules/measurements { Entries, Measure, Measurements, Problem, narrowest_gable, written }
 import ./rules/standings { Standing }
 import ./rules/styles { Style }
@@ -12,6 +12,7 @@ pub table glue_note(style: Style) -> Str? {
   else      => none
 }
 
+// The file always has this line. The plate has it under the title only if the style is named.
 pub fn standing_wording(standing: Standing) -> Text {
   match standing {
     :ruled_out | :one_of_several => not_named_note

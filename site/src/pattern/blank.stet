@@ -38,7 +38,7 @@ pub fn Blank.extent(self) -> Point {
   high - low
 }
 
-// The plate and the file both draw these paths, which are in millimeters.
+// At her size, the plate and the file both draw these paths, which are in millimeters.
 pub fn Blank.cut_paths(self) -> List<Text> {
   loop_paths([@outline] + @holes) + @slits.map(slit => open_path(slit, places: true_places))
 }

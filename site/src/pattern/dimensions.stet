@@ -19,7 +19,7 @@ pub data CartonSize { width: F64, depth: F64, height: F64, board: F64, details: 
 
 // The lesser sizes. Hers have to work in real board, while the stock ones only have to look right.
 pub data Details {
-  // How wide and high it is, in a gable's handle.
+  // How wide and high the hole in a gable's handle is.
   hand_hole: Point,
   // The rim lies between a rolled wall's two creases. The inner wall's height leaves out its tabs.
   rim_width: F64,

@@ -10,7 +10,7 @@ pub type Finding = seen | matches | differs | unchecked
 pub data Mark { sign: Sign, finding: Finding }
 
 pub fn marks_of(style: Style, answers: [Answer]) -> List<Mark> {
-  // The marks are the style's own, and one is only ticked if she saw it.
+  // The marks are the style's own, and one is only "seen" if she saw it.
   claim every mark in result {
     mark.sign == sign_of(mark.sign.question, style)
       and (mark.finding != :seen or answers.has(:saw(mark.sign)))

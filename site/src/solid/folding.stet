@@ -19,7 +19,8 @@ const moves_per_phase = 3
 // How many moves of each phase have been made. A fraction is a move that's under way.
 pub data Pose { body: F64 = 3.0, base: F64 = 3.0, top: F64 = 3.0 }
 
-// `layer` is how many thicknesses of board lie outside a panel once it's folded.
+// `layer` is how many layers of board lie outside a panel once it's folded. It's negative for a
+// panel that closes outside the walls.
 data Fold { degrees: Int, layer: Int, move: Int }
 
 fn fold(move: Int, degrees: Int = 90, layer: Int = 0) -> Fold { Fold { degrees, layer, move } }

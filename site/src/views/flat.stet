@@ -1,4 +1,4 @@
-// Draws flat patterns, in ink and pencil.
+// Draws flat patterns at stock size, in ink and pencil. sized.stet draws one at her size.
 import ../pattern/dimensions { stock }
 import ../pattern/layout { hinge_line, laid_out, parent_of }
 import ../pattern/outlines { closed_paths, open_path, open_paths, view_box }

@@ -1,4 +1,4 @@
-// The answers so far, each of which can be changed.
+// The answers so far, each of which can be changed, and the report of a change.
 import ../address { new_sample_link }
 import ../rules/key { Answer, was_asked }
 import ../rules/questions { Sign }

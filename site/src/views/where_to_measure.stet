@@ -1,4 +1,4 @@
-// Shows on the named style itself where each size is taken.
+// Shows on the plate's own style where each size is taken.
 import ../pattern/outlines { Point, open_paths, point }
 import ../rules/styles { Style }
 import ../solid/scene { Scene }
