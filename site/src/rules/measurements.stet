@@ -81,7 +81,10 @@ pub fn Entries.read(self) -> Measurements {
 
 // What Draw it makes of the fields on this style's plate.
 pub fn Entries.read_for(self, style: Style) -> Measurements {
-  claim if succeeds { result.problems_for(style).is_empty() }
+  // The style refuses just the sizes that break its own limits, and alters none.
+  spec as_read = some(@tidied().read()) catch _ { none }
+  claim succeeds == (as_read is some(size) and size.problems_for(style).is_empty())
+  claim if succeeds { result == as_read }
 
   size = @tidied().read()
   problems = size.problems_for(style)
