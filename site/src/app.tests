@@ -159,3 +159,26 @@ test "a link with a size, cut short anywhere, gives that same size or none" {
     expect figures(tab) == if size == link.size { ["99.5", "39.5", "60"] } else { [] }
   }
 }
+
+test "README.md's worked example runs as it's shown" {
+  set_time_limit(120s)
+  tab = open_tab("/")
+  for reply in [
+    "A closed box",
+    "One seam joins the walls in a tube",
+    "A lid that tucks in",
+    "Several flaps that interlock",
+    "Glued flaps with two slanting creases",
+  ] {
+    tab.click(reply)
+  }
+
+  expect tab.texts(css("h2")) == ["Crash-lock bottom"]
+  expect tab.texts(css(".standing")) == ["Not yet confirmed: 4 field marks to check."]
+  for topic in ["Header", "Walls", "Tucks", "Corners"] { tab.click(mark_button(topic, "Matches")) }
+  expect tab.texts(css(".standing")) == ["Confirmed: every field mark matches."]
+  draw_at(tab, "120", "60", "180", "0.4")
+  expect figures(tab) == ["119.6", "59.6", "179.6"]
+  expect tab.is_visible("The blank is 378.4 × 303.91 mm overall.")
+  expect downloaded(tab).0 == "crash-lock-bottom-120x60x180.svg"
+}
