@@ -1,5 +1,5 @@
 // The form where she gives her sample's size.
-import ../rules/measurements { Entries, Measure, Measurements, Problem, Refusal }
+import ../rules/measurements { Entries, Measure, Measurements, Refusal }
 import ../rules/samples { Sample }
 import ../rules/styles { Style }
 import ../session
@@ -49,7 +49,22 @@ pub view Measuring(style: Style, sample: Sample) {
     </div>
     <WhereToMeasure style={style}/>
     <form aria-label="Your sample's size, in millimeters" on.submit={submit()}>
-      <Fields typed={edit @typed} problems={@problems}/>
+      <div class="fields">
+        for measure in Measure.all {
+          is_at_fault = @problems.any(problem => field_at_fault(problem) == measure)
+          <label>
+            {measure.label}
+            <input
+              inputmode="decimal"
+              autocomplete="off"
+              aria-invalid={is_at_fault}
+              aria-describedby={if is_at_fault { "size-problems" }}
+              value={@typed.field(measure)}
+              on.input={@typed.field(measure) = value}
+            />
+          </label>
+        }
+      </div>
       <div class="row">
         <button>"Draw it"</button>
         <button type="button" on.click={set_measurements(none)}>"Clear measurements"</button>
@@ -65,23 +80,4 @@ pub view Measuring(style: Style, sample: Sample) {
       }
     </form>
   </section>
-}
-
-view Fields(edit typed: Entries, problems: [Problem]) {
-  <div class="fields">
-    for measure in Measure.all {
-      is_at_fault = problems.any(problem => field_at_fault(problem) == measure)
-      <label>
-        {measure.label}
-        <input
-          inputmode="decimal"
-          autocomplete="off"
-          aria-invalid={is_at_fault}
-          aria-describedby={if is_at_fault { "size-problems" }}
-          value={@typed.field(measure)}
-          on.input={@typed.field(measure) = value}
-        />
-      </label>
-    }
-  </div>
 }
